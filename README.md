@@ -1,0 +1,2 @@
+# leangraph
+A Stet package that removes the redundant edges of a directed graph. SPEC.md describes it.
