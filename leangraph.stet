@@ -5,6 +5,7 @@
 pub module
 
 import ./src/numbering
+import ./src/search { Search }
 
 // A directed graph, which may have loops. It lists each node and each edge once, in the order that
 // they were first given.
@@ -38,4 +39,15 @@ pub fn Graph.new(nodes: [N], edges: [(N, N)]) -> Graph<N> fails UnknownNode<N> {
   unique_edges = Set.of(edges).into_list()
   links = numbering.links_of(numbers, unique_edges)
   Graph { nodes: unique_nodes, edges: unique_edges, numbers, links }
+}
+
+// Returns a shortest path, with both of its ends, or none if `from` doesn't reach `to`. A path has
+// at least one edge, so a node reaches itself only if it's on a loop.
+pub fn Graph.path(self, from: N, to: N) -> List<N>? {
+  source = try @numbers.get(from)
+  goal = try @numbers.get(to)
+  var search = Search.new(@nodes.size)
+  search.restart(@links[source])
+  if not search.find(@links, goal) { return none }
+  numbering.named(@nodes, [source] + search.trail(goal))
 }

@@ -18,3 +18,8 @@ pub fn links_of<N: Key + Copy + Owned>(numbers: Map<N, Size>, edges: [(N, N)]) -
   for (from, to) in edges { links[numbers[from]].push(numbers[to]) }
   links
 }
+
+// Turns a path of numbers back into the caller's nodes.
+pub fn named<N: Copy + Owned>(nodes: [N], path: [Size]) -> List<N> {
+  path.map(number => nodes[number])
+}

@@ -1,0 +1,32 @@
+import leangraph { Graph }
+import ./model { Node }
+
+test "a path is a shortest one, and follows the arrows" {
+  graph = Graph<Text>.new(["a", "b", "c", "d"], [("a", "b"), ("b", "c"), ("c", "d"), ("b", "d")])
+  expect graph.path("a", "d") == ["a", "b", "d"]
+  expect graph.path("d", "a") is none
+  expect graph.path("a", "z") is none and graph.path("z", "a") is none
+}
+
+test "a node reaches itself only around a loop" {
+  graph = Graph<Int>.new([1, 2, 3, 4], [(1, 2), (2, 1), (2, 3), (4, 4)])
+  expect graph.path(1, 1) == [1, 2, 1]
+  expect graph.path(4, 4) == [4, 4]
+  expect graph.path(3, 3) is none
+}
+
+test "paths agree with the model" (drawn: List<(Node, Node)>) {
+  edges = model.plain_edges(drawn)
+  graph = Graph<Int>.new(model.numbers_below(7), edges)
+  distances = model.distances(edges)
+  for from in graph.nodes {
+    for to in graph.nodes {
+      if graph.path(from, to) is some(path) {
+        expect model.is_path(edges, path, from, to)
+        expect distances.get((from, to)) == path.size - 1
+      } else {
+        expect not distances.has((from, to))
+      }
+    }
+  }
+}
