@@ -6,6 +6,7 @@ pub module
 
 import ./src/numbering
 import ./src/search { Search }
+import ./src/thinning
 
 // A directed graph, which may have loops. It lists each node and each edge once, in the order that
 // they were first given.
@@ -24,6 +25,15 @@ pub data UnknownNode<N: Owned> { node: N, edge: (N, N) }
 UnknownNode<N: Owned + Shown> is Shown {
   fn text(self) -> Text {
     "the edge from {@edge.0} to {@edge.1} names an unknown node, {@node}"
+  }
+}
+
+// An edge was pinned, but the graph doesn't have it.
+pub data UnknownPin<N: Owned> { edge: (N, N) }
+
+UnknownPin<N: Owned + Shown> is Shown {
+  fn text(self) -> Text {
+    "the pinned edge from {@edge.0} to {@edge.1} isn't in the graph"
   }
 }
 
@@ -50,4 +60,17 @@ pub fn Graph.path(self, from: N, to: N) -> List<N>? {
   search.restart(@links[source])
   if not search.find(@links, goal) { return none }
   numbering.named(@nodes, [source] + search.trail(goal))
+}
+
+// Returns the graph without its redundant edges, apart from those that are `pinned`.
+pub fn Graph.thinned(self, pinned: [(N, N)] = []) -> Graph<N> fails UnknownPin<N> {
+  all_edges = Set.of(@edges)
+  for edge in pinned {
+    if not all_edges.has(edge) { fail UnknownPin { edge } }
+  }
+
+  var links = copy @links
+  thinning.thin(edit links, numbering.links_of(@numbers, Set.of(pinned).into_list()))
+  edges = numbering.edges_among(@numbers, @edges, links)
+  Graph { ..self, edges, links }
 }

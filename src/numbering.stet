@@ -23,3 +23,13 @@ pub fn links_of<N: Key + Copy + Owned>(numbers: Map<N, Size>, edges: [(N, N)]) -
 pub fn named<N: Copy + Owned>(nodes: [N], path: [Size]) -> List<N> {
   path.map(number => nodes[number])
 }
+
+// Returns those of `edges` that `links` has, in their order.
+pub fn edges_among<N: Key + Copy + Owned>(
+  numbers: Map<N, Size>,
+  edges: [(N, N)],
+  links: [List<Size>],
+) -> List<(N, N)> {
+  targets = links.map(row => Set.of(row))
+  edges.filter(((from, to)) => targets[numbers[from]].has(numbers[to]))
+}

@@ -24,8 +24,10 @@ pub fn Search.restart(edit self, starts: [Size]) {
   for visit in @visits { @positions[visit.node] = none }
   @visits.clear()
   @expanded = 0
-  for start in starts { @visit(start, none) }
+  for start in starts { @add_start(start) }
 }
+
+pub fn Search.add_start(edit self, node: Size) { @visit(node, none) }
 
 // Says whether `goal` is a start, or can be reached from one.
 pub fn Search.find(edit self, links: [List<Size>], goal: Size) -> Bool {

@@ -37,3 +37,6 @@ pub fn is_path(edges: [(Int, Int)], path: [Int], from: Int, to: Int) -> Bool {
 
   path.size >= 2 and path.first() == from and path.last() == to
 }
+
+// Every pair of which the first reaches the second.
+pub fn relations(edges: [(Int, Int)]) -> Set<(Int, Int)> { Set.of(distances(edges).keys()) }

@@ -1,0 +1,73 @@
+import leangraph { Graph, UnknownPin }
+import ./model { Node }
+
+fn kept(edges: [(Int, Int)], pinned: [(Int, Int)] = []) -> List<(Int, Int)> {
+  Graph<Int>.new(model.numbers_below(7), edges).thinned(pinned).edges
+}
+
+test "a shortcut goes, wherever it's listed" {
+  expect kept([(0, 2), (0, 1), (1, 2)]) == [(0, 1), (1, 2)]
+  expect kept([(1, 2), (0, 1), (0, 2)]) == [(1, 2), (0, 1)]
+}
+
+test "a pinned shortcut stays" {
+  expect kept([(0, 1), (1, 2), (0, 2)], [(0, 2), (0, 2)]) == [(0, 1), (1, 2), (0, 2)]
+}
+
+test "a pin has to be one of the edges" {
+  expect kept([(0, 1), (1, 2)], [(0, 2)]) fails UnknownPin { edge: (0, 2) }
+  expect kept([(0, 1)], [(0, 1), (0, 99)]) fails UnknownPin { edge: (0, 99) }
+  expect "{UnknownPin { edge: (0, 2) }}" == "the pinned edge from 0 to 2 isn't in the graph"
+}
+
+test "of two ways into a loop, just one stays, and a pin decides which" {
+  edges = [(0, 1), (0, 2), (1, 2), (2, 1)]
+  expect kept(edges) == [(0, 1), (1, 2), (2, 1)]
+  expect kept(edges, [(0, 2)]) == [(0, 2), (1, 2), (2, 1)]
+}
+
+test "a loop loses its chords" {
+  ring = [(0, 1), (1, 2), (2, 3), (3, 0)]
+  expect kept(ring + [(0, 2), (2, 0)]) == ring
+}
+
+test "an edge from a node to itself goes only if a longer loop replaces it" {
+  expect kept([(0, 0), (0, 1)]) == [(0, 0), (0, 1)]
+  expect kept([(0, 0), (0, 1), (1, 0)]) == [(0, 1), (1, 0)]
+}
+
+fn expect_rules(node_count: Size, edges: [(Int, Int)], pinned: [(Int, Int)]) {
+  graph = Graph<Int>.new(model.numbers_below(node_count), edges)
+  lean = graph.thinned(pinned)
+  relations = model.relations(edges)
+
+  expect lean.nodes == graph.nodes
+  expect model.relations(lean.edges) == relations
+  expect lean.edges == graph.edges.filter(edge => lean.edges.has(edge))
+  expect pinned.all(edge => lean.edges.has(edge))
+  for edge in lean.edges {
+    expect pinned.has(edge)
+      or model.relations(lean.edges.filter(other => other != edge)) != relations
+  }
+}
+
+test "the rules hold for an empty graph" { expect_rules(0, [], []) }
+
+test "the rules hold for random graphs" (free: List<(Node, Node)>, pinned: List<(Node, Node)>) {
+  expect_rules(7, model.plain_edges(free), [])
+  expect_rules(7, model.plain_edges(free + pinned), model.plain_edges(pinned))
+}
+
+test "the rules hold for every graph of three nodes, with every choice of pins" {
+  // Each of the nine edges has a digit in base 3: absent, free or pinned.
+  for code in 0..3.pow(9) {
+    var edges = List<(Int, Int)>(), pinned = List<(Int, Int)>()
+    for place in 0..9 {
+      digit = code / 3.pow(place) % 3
+      if digit >= 1 { edges.push((place / 3, place % 3)) }
+      if digit == 2 { pinned.push((place / 3, place % 3)) }
+    }
+
+    expect_rules(3, edges, pinned)
+  }
+}
