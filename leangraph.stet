@@ -5,6 +5,7 @@
 pub module
 
 import ./src/numbering
+import ./src/queries
 import ./src/search { Search }
 import ./src/thinning
 
@@ -18,6 +19,12 @@ pub type Graph<N: Key + Copy + Owned> {
   // The same edges, by those numbers: `links[from]` lists the nodes that `from` points to.
   links: List<List<Size>>,
 }
+
+// A leaner graph, and the edges that it does without, in their original order.
+pub data Reduction<N: Key + Copy + Owned> { graph: Graph<N>, dropped: List<Dropped<N>> }
+
+// `path` is a shortest way from `edge.0` to `edge.1` along the kept edges, and includes both ends.
+pub data Dropped<N: Owned> { edge: (N, N), path: List<N> }
 
 // One end of `edge` is `node`, which isn't among the graph's nodes.
 pub data UnknownNode<N: Owned> { node: N, edge: (N, N) }
@@ -62,7 +69,16 @@ pub fn Graph.path(self, from: N, to: N) -> List<N>? {
   numbering.named(@nodes, [source] + search.trail(goal))
 }
 
-// Returns the graph without its redundant edges, apart from those that are `pinned`.
+// Removes the redundant edges, apart from those that are `pinned`, and gives a path for each.
+pub fn Graph.reduce(self, pinned: [(N, N)] = []) -> Reduction<N> fails UnknownPin<N> {
+  graph = @thinned(pinned)
+  kept = Set.of(graph.edges)
+  dropped = graph.replacements(@edges.filter(edge => not kept.has(edge)))
+  Reduction { graph, dropped }
+}
+
+// Returns just the graph that `reduce` would. That saves the memory for the paths, which together
+// can be far larger than the input.
 pub fn Graph.thinned(self, pinned: [(N, N)] = []) -> Graph<N> fails UnknownPin<N> {
   all_edges = Set.of(@edges)
   for edge in pinned {
@@ -73,4 +89,14 @@ pub fn Graph.thinned(self, pinned: [(N, N)] = []) -> Graph<N> fails UnknownPin<N
   thinning.thin(edit links, numbering.links_of(@numbers, Set.of(pinned).into_list()))
   edges = numbering.edges_among(@numbers, @edges, links)
   Graph { ..self, edges, links }
+}
+
+fn Graph.replacements(self, edges: [(N, N)]) -> List<Dropped<N>> {
+  pairs = edges.map(((from, to)) => (@numbers[from], @numbers[to]))
+  var dropped = List<Dropped<N>>()
+  for at, path in queries.shortest_paths(@links, pairs) {
+    dropped.push(Dropped { edge: edges[at], path: numbering.named(@nodes, path) })
+  }
+
+  dropped
 }

@@ -1,8 +1,8 @@
-import leangraph { Graph, UnknownPin }
+import leangraph { Dropped, Graph, UnknownPin }
 import ./model { Node }
 
 fn kept(edges: [(Int, Int)], pinned: [(Int, Int)] = []) -> List<(Int, Int)> {
-  Graph<Int>.new(model.numbers_below(7), edges).thinned(pinned).edges
+  Graph<Int>.new(model.numbers_below(7), edges).reduce(pinned).graph.edges
 }
 
 test "a shortcut goes, wherever it's listed" {
@@ -36,18 +36,38 @@ test "an edge from a node to itself goes only if a longer loop replaces it" {
   expect kept([(0, 0), (0, 1), (1, 0)]) == [(0, 1), (1, 0)]
 }
 
+test "a replacement path doesn't use another dropped edge" {
+  graph = Graph<Text>.new(
+    ["a", "b", "c", "d"],
+    [("b", "d"), ("a", "d"), ("a", "b"), ("b", "c"), ("c", "d")],
+  )
+  expect graph.reduce().dropped == [
+    Dropped<Text> { edge: ("b", "d"), path: ["b", "c", "d"] },
+    Dropped<Text> { edge: ("a", "d"), path: ["a", "b", "c", "d"] },
+  ]
+}
+
 fn expect_rules(node_count: Size, edges: [(Int, Int)], pinned: [(Int, Int)]) {
   graph = Graph<Int>.new(model.numbers_below(node_count), edges)
-  lean = graph.thinned(pinned)
+  reduction = graph.reduce(pinned)
+  lean = reduction.graph
   relations = model.relations(edges)
 
-  expect lean.nodes == graph.nodes
+  expect lean.nodes == graph.nodes and lean.edges == graph.thinned(pinned).edges
   expect model.relations(lean.edges) == relations
   expect lean.edges == graph.edges.filter(edge => lean.edges.has(edge))
   expect pinned.all(edge => lean.edges.has(edge))
   for edge in lean.edges {
     expect pinned.has(edge)
       or model.relations(lean.edges.filter(other => other != edge)) != relations
+  }
+
+  distances = model.distances(lean.edges)
+  expect reduction.dropped.map(dropped => dropped.edge)
+    == graph.edges.filter(edge => not lean.edges.has(edge))
+  for Dropped { edge, path } in reduction.dropped {
+    expect model.is_path(lean.edges, path, edge.0, edge.1)
+    expect path.size - 1 == distances[edge] and lean.path(edge.0, edge.1) == path
   }
 }
 

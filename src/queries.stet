@@ -1,0 +1,25 @@
+// Answers questions about many `(from, to)` pairs at once, with one search for each `from`.
+
+import ./search { Search }
+
+// Returns a shortest path for each pair. Every pair has to have one.
+pub fn shortest_paths(links: [List<Size>], pairs: [(Size, Size)]) -> List<List<Size>> {
+  var search = Search.new(links.size), paths = List.filled(pairs.size, List<Size>())
+  for source, group in group_by_source(links.size, pairs) {
+    search.restart(links[source])
+    for at in group {
+      goal = pairs[at].1
+      if not search.find(links, goal) { panic("every pair has a path") }
+      paths[at] = [source] + search.trail(goal)
+    }
+  }
+
+  paths
+}
+
+// Returns, for each node, the positions of the pairs that start there.
+fn group_by_source(node_count: Size, pairs: [(Size, Size)]) -> List<List<Size>> {
+  var groups = List.filled(node_count, List<Size>())
+  for at, (from, _) in pairs { groups[from].push(at) }
+  groups
+}
