@@ -26,6 +26,9 @@ pub data Reduction<N: Key + Copy + Owned> { graph: Graph<N>, dropped: List<Dropp
 // `path` is a shortest way from `edge.0` to `edge.1` along the kept edges, and includes both ends.
 pub data Dropped<N: Owned> { edge: (N, N), path: List<N> }
 
+// A `(from, to)` pair of which `from` reaches `to` in just one of two graphs.
+pub type Difference<N: Owned> = only_here(N, N) | only_in_other(N, N)
+
 // One end of `edge` is `node`, which isn't among the graph's nodes.
 pub data UnknownNode<N: Owned> { node: N, edge: (N, N) }
 
@@ -91,10 +94,28 @@ pub fn Graph.thinned(self, pinned: [(N, N)] = []) -> Graph<N> fails UnknownPin<N
   Graph { ..self, edges, links }
 }
 
+// Says whether the same nodes reach the same nodes in both graphs.
+pub fn Graph.is_equivalent_to(self, other: Graph<N>) -> Bool { @difference_from(other) is none }
+
+// Returns a relation that only one of the graphs implies, or none if they're equivalent.
+pub fn Graph.difference_from(self, other: Graph<N>) -> Difference<N>? {
+  if other.find_unimplied(@edges) is some((from, to)) { return :only_here(from, to) }
+  if @find_unimplied(other.edges) is some((from, to)) { return :only_in_other(from, to) }
+  none
+}
+
+// Returns one of `edges` for which this graph has no path, if there is one.
+fn Graph.find_unimplied(self, edges: [(N, N)]) -> (N, N)? {
+  for edge in edges {
+    if not @numbers.has(edge.0) or not @numbers.has(edge.1) { return edge }
+  }
+
+  edges[try queries.find_unreachable(@links, numbering.numbered(@numbers, edges))]
+}
+
 fn Graph.replacements(self, edges: [(N, N)]) -> List<Dropped<N>> {
-  pairs = edges.map(((from, to)) => (@numbers[from], @numbers[to]))
   var dropped = List<Dropped<N>>()
-  for at, path in queries.shortest_paths(@links, pairs) {
+  for at, path in queries.shortest_paths(@links, numbering.numbered(@numbers, edges)) {
     dropped.push(Dropped { edge: edges[at], path: numbering.named(@nodes, path) })
   }
 

@@ -19,6 +19,14 @@ pub fn links_of<N: Key + Copy + Owned>(numbers: Map<N, Size>, edges: [(N, N)]) -
   links
 }
 
+// Turns edges into pairs of numbers.
+pub fn numbered<N: Key + Copy + Owned>(
+  numbers: Map<N, Size>,
+  edges: [(N, N)],
+) -> List<(Size, Size)> {
+  edges.map(((from, to)) => (numbers[from], numbers[to]))
+}
+
 // Turns a path of numbers back into the caller's nodes.
 pub fn named<N: Copy + Owned>(nodes: [N], path: [Size]) -> List<N> {
   path.map(number => nodes[number])

@@ -17,6 +17,19 @@ pub fn shortest_paths(links: [List<Size>], pairs: [(Size, Size)]) -> List<List<S
   paths
 }
 
+// Returns the position of a pair that has no path, if there is one.
+pub fn find_unreachable(links: [List<Size>], pairs: [(Size, Size)]) -> Size? {
+  var search = Search.new(links.size)
+  for source, group in group_by_source(links.size, pairs) {
+    search.restart(links[source])
+    for at in group {
+      if not search.find(links, pairs[at].1) { return at }
+    }
+  }
+
+  none
+}
+
 // Returns, for each node, the positions of the pairs that start there.
 fn group_by_source(node_count: Size, pairs: [(Size, Size)]) -> List<List<Size>> {
   var groups = List.filled(node_count, List<Size>())

@@ -1,0 +1,39 @@
+import leangraph { Graph }
+import ./model { Node }
+
+test "loops through the same nodes are equivalent, though they share no edge" {
+  clockwise = Graph<Text>.new(["a", "b", "c"], [("a", "b"), ("b", "c"), ("c", "a")])
+  counterclockwise = Graph<Text>.new(["c", "b", "a"], [("b", "a"), ("c", "b"), ("a", "c")])
+  expect clockwise.is_equivalent_to(counterclockwise)
+}
+
+test "a node that only one graph has matters only if it has an edge" {
+  small = Graph<Int>.new([1, 2], [(1, 2)])
+  expect small.is_equivalent_to(Graph<Int>.new([1, 2, 3], [(1, 2)]))
+
+  large = Graph<Int>.new([1, 2, 3], [(1, 2), (2, 3)])
+  expect small.difference_from(large) == :only_in_other(2, 3)
+  expect large.difference_from(small) == :only_here(2, 3)
+}
+
+// The graphs share edges, or they would seldom be equivalent.
+test "comparisons agree with the model" (
+  common: List<(Node, Node)>,
+  ours: List<(Node, Node)>,
+  theirs: List<(Node, Node)>,
+) {
+  our_edges = model.plain_edges(common + ours)
+  their_edges = model.plain_edges(theirs + common)
+  graph = Graph<Int>.new(model.numbers_below(7), our_edges)
+  other = Graph<Int>.new(model.numbers_below(8).reversed(), their_edges)
+  here = model.relations(our_edges)
+  there = model.relations(their_edges)
+
+  expect graph.is_equivalent_to(graph.thinned())
+  expect graph.is_equivalent_to(other) == (here == there)
+  match graph.difference_from(other) {
+    some(:only_here(from, to)) => expect here.has((from, to)) and not there.has((from, to))
+    some(:only_in_other(from, to)) => expect there.has((from, to)) and not here.has((from, to))
+    none => expect here == there
+  }
+}
