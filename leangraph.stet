@@ -6,7 +6,6 @@ pub module
 
 import ./src/numbering
 import ./src/queries
-import ./src/search { Search }
 import ./src/thinning
 
 // A directed graph, which may have loops. It lists each node and each edge once, in the order that
@@ -66,10 +65,7 @@ pub fn Graph.new(nodes: [N], edges: [(N, N)]) -> Graph<N> fails UnknownNode<N> {
 pub fn Graph.path(self, from: N, to: N) -> List<N>? {
   source = try @numbers.get(from)
   goal = try @numbers.get(to)
-  var search = Search.new(@nodes.size)
-  search.restart(@links[source])
-  if not search.find(@links, goal) { return none }
-  numbering.named(@nodes, [source] + search.trail(goal))
+  numbering.named(@nodes, try queries.shortest_path(@links, source, goal))
 }
 
 // Removes the redundant edges, apart from those that are `pinned`, and gives a path for each.

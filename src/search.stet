@@ -12,18 +12,23 @@ pub type Search {
   expanded: Size = 0,
   // Each node's position in `visits`.
   positions: List<Size?>,
+  // No link leads to a higher rank, so a node that ranks below `floor` can't lead to a goal.
+  ranks: List<u32>,
+  floor: u32 = 0,
 }
 
-pub fn Search.new(node_count: Size) -> Search {
-  Search { positions: List.filled(node_count, none) }
+pub fn Search.new(take ranks: List<u32>) -> Search {
+  Search { positions: List.filled(ranks.size, none), ranks }
 }
 
 // Forgets what was found. This takes time for those nodes alone, so many small searches of a large
-// graph stay cheap.
-pub fn Search.restart(edit self, starts: [Size]) {
+// graph stay cheap. `goals` lists every node that `find` will be asked about.
+pub fn Search.restart(edit self, starts: [Size], goals: [Size]) {
   for visit in @visits { @positions[visit.node] = none }
   @visits.clear()
   @expanded = 0
+  @floor = u32.max_value()
+  for goal in goals { @floor = min(@floor, @ranks[goal]) }
   for start in starts { @add_start(start) }
 }
 
@@ -53,7 +58,7 @@ pub fn Search.trail(self, goal: Size) -> List<Size> {
 }
 
 fn Search.visit(edit self, node: Size, parent: Size?) {
-  if @positions[node] is not none { return }
+  if @ranks[node] < @floor or @positions[node] is not none { return }
   @positions[node] = @visits.size
   @visits.push(Visit { node, parent })
 }

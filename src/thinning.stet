@@ -5,12 +5,16 @@
 // works the same way inside a loop as outside one. Later steps only remove links, so a link that
 // was needed stays needed.
 
+import ./ranking
 import ./search { Search }
 
 // Removes links until each one that's left is needed, or is among `pins`.
 pub fn thin(edit links: List<List<Size>>, pins: [List<Size>]) {
-  var search = Search.new(links.size)
-  for node in 0..links.size { thin_node(edit search, edit links, node, pins[node]) }
+  ranks = ranking.ranks_of(links)
+  var search = Search.new(ranks)
+
+  // In this order, most of what a search passes through has been thinned already.
+  for node in ranking.lowest_first(ranks) { thin_node(edit search, edit links, node, pins[node]) }
 }
 
 fn thin_node(edit search: Search, edit links: List<List<Size>>, node: Size, pinned: [Size]) {
@@ -26,7 +30,7 @@ fn thin_node(edit search: Search, edit links: List<List<Size>>, node: Size, pinn
 // Returns the targets that can't be reached from a pinned node, or from a target chosen earlier.
 fn sift(edit search: Search, links: [List<Size>], pinned: [Size], targets: [Size]) -> List<Size> {
   var chosen = List<Size>()
-  search.restart(pinned)
+  search.restart(pinned, targets)
   for target in targets {
     if search.find(links, target) { continue }
     search.add_start(target)
