@@ -1,0 +1,92 @@
+// What it means for one node to reach another, and the lemmas that follow. The claims are written
+// in these terms. Nothing here is compiled.
+
+// Whether `path` leads from `from` to `to`, along one or more of `edges`.
+pub spec fn is_path<N: Equal + Copy>(edges: [(N, N)], path: [N], from: N, to: N) -> Bool {
+  path.size >= 2
+    and path[0] == from
+    and path[path.size - 1] == to
+    and every step in 1..path.size { edges.has((path[step - 1], path[step])) }
+}
+
+// Unlike a List in code, this can be any length.
+pub spec data Walk<N: Equal + Copy> { nodes: List<N> }
+
+pub spec fn reaches<N: Equal + Copy>(edges: [(N, N)], from: N, to: N) -> Bool {
+  opaque
+
+  any walk: Walk<N> { is_path(edges, walk.nodes, from, to) }
+}
+
+// Whether `edges` has a path for each of `others`.
+pub spec fn implies<N: Equal + Copy>(edges: [(N, N)], others: [(N, N)]) -> Bool {
+  every other in others { reaches(edges, other.0, other.1) }
+}
+
+pub proof fn path_reaches<N: Equal + Copy>(edges: [(N, N)], path: [N], from: N, to: N) {
+  require is_path(edges, path, from, to)
+  claim reaches(edges, from, to)
+
+  walk_reaches(edges, Walk { nodes: path }, from, to)
+}
+
+proof fn walk_reaches<N: Equal + Copy>(edges: [(N, N)], walk: Walk<N>, from: N, to: N) {
+  require is_path(edges, walk.nodes, from, to)
+  claim reaches(edges, from, to)
+}
+
+pub proof fn edge_reaches<N: Equal + Copy>(edges: [(N, N)], from: N, to: N) {
+  require edges.has((from, to))
+  claim reaches(edges, from, to)
+
+  path_reaches(edges, [from, to], from, to)
+}
+
+pub proof fn reaches_through<N: Equal + Copy>(edges: [(N, N)], from: N, middle: N, to: N) {
+  require reaches(edges, from, middle), reaches(edges, middle, to)
+  claim reaches(edges, from, to)
+
+  prove every first: Walk<N> {
+    if is_path(edges, first.nodes, from, middle) { reaches(edges, from, to) }
+  } by {
+    prove every second: Walk<N> {
+      if is_path(edges, second.nodes, middle, to) { reaches(edges, from, to) }
+    } by {
+      path_reaches(edges, first.nodes + second.nodes[1..], from, to)
+    }
+  }
+}
+
+// Edges that imply each of a graph's edges imply each of its paths too.
+pub proof fn implied_reaches<N: Equal + Copy>(edges: [(N, N)], others: [(N, N)]) {
+  require implies(edges, others)
+  claim every from: N, to: N {
+    if reaches(others, from, to) { reaches(edges, from, to) }
+  } by {
+    prove every walk: Walk<N> {
+      if is_path(others, walk.nodes, from, to) { reaches(edges, from, to) }
+    } by {
+      implied_steps(edges, others, walk.nodes, from, to, walk.nodes.size - 1)
+    }
+  }
+}
+
+proof fn implied_steps<N: Equal + Copy>(
+  edges: [(N, N)],
+  others: [(N, N)],
+  path: [N],
+  from: N,
+  to: N,
+  steps: Int,
+) {
+  require implies(edges, others), is_path(others, path, from, to), 1 <= steps < path.size
+  decreases steps
+  claim reaches(edges, from, path[steps])
+
+  prove others.has((path[steps - 1], path[steps]))
+
+  if steps > 1 {
+    implied_steps(edges, others, path, from, to, steps - 1)
+    reaches_through(edges, from, path[steps - 1], path[steps])
+  }
+}
