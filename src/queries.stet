@@ -1,25 +1,51 @@
 // Finds paths between numbered nodes. Pairs that start at the same node share one search.
 
+import ./adjacency { edges_of, is_ranked }
 import ./ranking
+import ./reach { is_path, reaches }
 import ./search { Search }
 
 // Returns a shortest path of at least one link, if there is one.
 pub fn shortest_path(links: [List<Size>], source: Size, goal: Size) -> List<Size>? {
+  require source < links.size, goal < links.size
+  require every targets in links {
+    every to in targets { to < links.size }
+  }
+
+  claim (result is not none) == reaches(edges_of(links), source, goal)
+  claim if result is some(path) { is_path(edges_of(links), path, source, goal) }
+
   // Real ranks would cost more than they save in a single search.
   var search = Search.new(List.filled(links.size, u32(0)))
   search.restart(links[source], [goal])
-  if search.find(links, goal) { [source] + search.trail(goal) } else { none }
+  find_path(edit search, links, source, goal)
 }
 
 // Returns a shortest path for each pair. Every pair has to have one.
 pub fn shortest_paths(links: [List<Size>], pairs: [(Size, Size)]) -> List<List<Size>> {
+  require every pair in pairs { pair.0 < links.size and pair.1 < links.size }
+  claim result.size == pairs.size
+  claim every at, pair in pairs { is_path(edges_of(links), result[at], pair.0, pair.1) }
+
   var search = Search.new(ranking.ranks_of(links)), paths = List.filled(pairs.size, List<Size>())
   for source, group in group_by_source(links.size, pairs) {
+    invariant is_ranked(links, search.ranks) and paths.size == pairs.size
+    invariant every at, pair in pairs {
+      pair.0 >= source or is_path(edges_of(links), paths[at], pair.0, pair.1)
+    }
+
     search.restart(links[source], group.map(at => pairs[at].1))
-    for at in group {
-      goal = pairs[at].1
-      if not search.find(links, goal) { panic("every pair has a path") }
-      paths[at] = [source] + search.trail(goal)
+    for done, at in group {
+      invariant search.is_search_of(links) and paths.size == pairs.size
+      invariant every member in group { search.can_find(pairs[member].1) }
+      invariant every other, pair in pairs {
+        if pair.0 < source or group[..done].has(other) {
+          is_path(edges_of(links), paths[other], pair.0, pair.1)
+        }
+      }
+
+      paths[at] =
+        find_path(edit search, links, source, pairs[at].1) else panic("every pair has a path")
     }
   }
 
@@ -28,10 +54,25 @@ pub fn shortest_paths(links: [List<Size>], pairs: [(Size, Size)]) -> List<List<S
 
 // Returns the position of a pair that has no path, if there is one.
 pub fn find_unreachable(links: [List<Size>], pairs: [(Size, Size)]) -> Size? {
+  require every pair in pairs { pair.0 < links.size and pair.1 < links.size }
+  claim if result is some(at) {
+    at < pairs.size and not reaches(edges_of(links), pairs[at].0, pairs[at].1)
+  } else {
+    reach.implies(edges_of(links), pairs)
+  }
+
   var search = Search.new(ranking.ranks_of(links))
   for source, group in group_by_source(links.size, pairs) {
+    invariant is_ranked(links, search.ranks)
+    invariant every pair in pairs { pair.0 >= source or reaches(edges_of(links), pair.0, pair.1) }
+
     search.restart(links[source], group.map(at => pairs[at].1))
-    for at in group {
+    for done, at in group {
+      invariant search.is_search_of(links) and search.starts == links[source]
+      invariant every member in group { search.can_find(pairs[member].1) }
+      invariant every member in group[..done] { reaches(edges_of(links), source, pairs[member].1) }
+
+      proof adjacency.reaches_by_targets(links, source, pairs[at].1)
       if not search.find(links, pairs[at].1) { return at }
     }
   }
@@ -39,8 +80,27 @@ pub fn find_unreachable(links: [List<Size>], pairs: [(Size, Size)]) -> Size? {
   none
 }
 
+// Carries on with a search that started from the nodes that `source` points to.
+fn find_path(edit search: Search, links: [List<Size>], source: Size, goal: Size) -> List<Size>? {
+  proved require search.is_search_of(links), search.can_find(goal)
+  proved require source < links.size and search.starts == links[source]
+  claim search.is_search_of(links) and search.has_settings_of(old search)
+  claim (result is not none) == reaches(edges_of(links), source, goal)
+  claim if result is some(path) { is_path(edges_of(links), path, source, goal) }
+
+  proof adjacency.reaches_by_targets(links, source, goal)
+  if search.find(links, goal) { [source] + search.trail(goal) } else { none }
+}
+
 // Returns, for each node, the positions of the pairs that start there.
 fn group_by_source(node_count: Size, pairs: [(Size, Size)]) -> List<List<Size>> {
+  claim result.size == node_count
+  claim every from, group in result {
+    every at in group { at < pairs.size and pairs[at].0 == from }
+  }
+
+  claim every at, pair in pairs { pair.0 < node_count and result[pair.0].has(at) }
+
   var groups = List.filled(node_count, List<Size>())
   for at, (from, _) in pairs { groups[from].push(at) }
   groups

@@ -90,3 +90,46 @@ proof fn implied_steps<N: Equal + Copy>(
     reaches_through(edges, from, path[steps - 1], path[steps])
   }
 }
+
+// If no edge leaves a set of nodes, then no path does.
+pub proof fn stays_inside<N: Equal + Copy>(
+  edges: [(N, N)],
+  is_inside: fn(N) -> Bool,
+  from: N,
+  to: N,
+) {
+  require every edge in edges {
+    if edge.0 == from or is_inside(edge.0) { is_inside(edge.1) }
+  }
+
+  claim if reaches(edges, from, to) { is_inside(to) }
+
+  prove every walk: Walk<N> {
+    if is_path(edges, walk.nodes, from, to) { is_inside(to) }
+  } by {
+    steps_stay_inside(edges, is_inside, walk.nodes, from, to, walk.nodes.size - 1)
+  }
+}
+
+proof fn steps_stay_inside<N: Equal + Copy>(
+  edges: [(N, N)],
+  is_inside: fn(N) -> Bool,
+  path: [N],
+  from: N,
+  to: N,
+  steps: Int,
+) {
+  require every edge in edges {
+    if edge.0 == from or is_inside(edge.0) { is_inside(edge.1) }
+  }
+
+  require is_path(edges, path, from, to), 1 <= steps < path.size
+  decreases steps
+  claim is_inside(path[steps])
+
+  prove edges.has((path[steps - 1], path[steps]))
+
+  if steps > 1 {
+    steps_stay_inside(edges, is_inside, path, from, to, steps - 1)
+  }
+}

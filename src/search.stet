@@ -3,6 +3,11 @@
 // Nodes are numbered from 0, and `links[from]` lists the nodes that `from` points to. The links may
 // change only before a restart.
 
+part proofs/search
+
+import ./adjacency { are_below, covers, edges_of, has_link, is_ranked }
+import ./reach
+
 // `parent` is the position of the visit that led here. A start has none.
 type Visit { node: Size, parent: Size? }
 
@@ -13,32 +18,87 @@ pub type Search {
   // Each node's position in `visits`.
   positions: List<Size?>,
   // No link leads to a higher rank, so a node that ranks below `floor` can't lead to a goal.
-  ranks: List<u32>,
-  floor: u32 = 0,
+  pub readonly ranks: List<u32>,
+  pub readonly floor: u32 = 0,
+  pub readonly starts: ProofOnly<List<Size>> = proof_only([]),
 }
+  claim @positions.size == @ranks.size and @expanded <= @visits.size
+  claim every at, visit in @visits {
+    visit.node < @positions.size and @positions[visit.node] == at
+  }
+  claim every node, position in @positions {
+    if position is some(at) { at < @visits.size and @visits[at].node == node }
+  }
+  claim every at, visit in @visits {
+    if visit.parent is some(parent) { parent < at }
+  }
 
 pub fn Search.new(take ranks: List<u32>) -> Search {
+  claim result.ranks == old ranks
+
   Search { positions: List.filled(ranks.size, none), ranks }
 }
 
 // Forgets what was found. This takes time for those nodes alone, so many small searches of a large
 // graph stay cheap. `goals` lists every node that `find` will be asked about.
 pub fn Search.restart(edit self, starts: [Size], goals: [Size]) {
-  for visit in @visits { @positions[visit.node] = none }
+  proved require are_below(starts, @ranks.size), are_below(goals, @ranks.size)
+  claim @ranks == old @ranks and @starts == starts and @is_fresh()
+  claim every goal in goals { @can_find(goal) }
+
+  for at, visit in @visits {
+    invariant every node, position in @positions {
+      position is none
+        or (position == (old @positions)[node] and position is some(later) and later >= at)
+    }
+
+    @positions[visit.node] = none
+  }
+
   @visits.clear()
   @expanded = 0
   @floor = u32.max_value()
-  for goal in goals { @floor = min(@floor, @ranks[goal]) }
-  for start in starts { @add_start(start) }
+  for at, goal in goals {
+    invariant every earlier in goals[..at] { @floor <= @ranks[earlier] }
+
+    @floor = min(@floor, @ranks[goal])
+  }
+
+  @starts = proof_only([])
+  spec floor = @floor
+  for at, start in starts {
+    invariant @ranks == old @ranks and @floor == floor
+    invariant @starts == starts[..at] and @is_fresh()
+
+    @add_start(start)
+  }
 }
 
-pub fn Search.add_start(edit self, node: Size) { @visit(node, none) }
+pub fn Search.add_start(edit self, node: Size) {
+  proved require node < @ranks.size
+  claim @ranks == old @ranks and @floor == old @floor and @starts == old @starts + [node]
+
+  @starts = proof_only(@starts + [node])
+  @visit(node, none)
+}
 
 // Says whether `goal` is a start, or can be reached from one.
 pub fn Search.find(edit self, links: [List<Size>], goal: Size) -> Bool {
+  proved require @is_search_of(links), @can_find(goal)
+  claim @is_search_of(links) and @has_settings_of(old self)
+  claim result == covers(links, @starts, goal)
+  claim result == @has_found(goal)
+
   while @positions[goal] is none and @expanded < @visits.size {
-    for next in links[@visits[@expanded].node] { @visit(next, @expanded) }
-    @expanded += 1
+    invariant @is_search_of(links) and @has_settings_of(old self)
+
+    @expand(links)
+  }
+
+  proof if @positions[goal] is some(at) {
+    found_is_covered(self, links, at)
+  } else {
+    missed_is_not_covered(self, links, goal)
   }
 
   @positions[goal] is not none
@@ -46,9 +106,19 @@ pub fn Search.find(edit self, links: [List<Size>], goal: Size) -> Bool {
 
 // Returns the nodes from a start to `goal`, which has to have been found.
 pub fn Search.trail(self, goal: Size) -> List<Size> {
+  proved require @has_found(goal)
+  claim @is_trail(result) and result[result.size - 1] == goal
+
   var at = @positions[goal] else panic("the goal has been found")
   var trail: List<Size> = [goal]
   while @visits[at].parent is some(parent) {
+    invariant at < @visits.size
+      and trail.size >= 1
+      and trail[0] == goal
+      and trail[trail.size - 1] == @visits[at].node
+    invariant every step in 1..trail.size { @led_to(trail[step], trail[step - 1]) }
+    decreases at
+
     at = parent
     trail.push(@visits[at].node)
   }
@@ -57,8 +127,88 @@ pub fn Search.trail(self, goal: Size) -> List<Size> {
   trail
 }
 
+// Takes a node from the queue, and visits those that it points to.
+fn Search.expand(edit self, links: [List<Size>]) {
+  proved require @is_search_of(links), @expanded < @visits.size
+  claim @is_search_of(links) and @has_settings_of(old self) and @expanded == old @expanded + 1
+
+  node = @visits[@expanded].node
+  for at, next in links[node] {
+    invariant @is_search_of(links) and @has_settings_of(old self)
+    invariant @expanded == old @expanded
+      and @expanded < @visits.size
+      and @visits[@expanded].node == node
+    invariant every earlier in links[node][..at] { @has_met(earlier) }
+
+    @visit(next, @expanded)
+  }
+
+  @expanded += 1
+}
+
 fn Search.visit(edit self, node: Size, parent: Size?) {
+  proved require node < @ranks.size, if parent is some(at) { at < @visits.size }
+
   if @ranks[node] < @floor or @positions[node] is not none { return }
   @positions[node] = @visits.size
   @visits.push(Visit { node, parent })
+}
+
+// The claims above are written in these terms.
+
+pub spec fn Search.can_find(self, node: Size) -> Bool {
+  node < @ranks.size and @ranks[node] >= @floor
+}
+
+pub spec fn Search.has_found(self, node: Size) -> Bool {
+  node < @positions.size and @positions[node] is not none
+}
+
+// Whether `node` has been found, or can be ignored.
+spec fn Search.has_met(self, node: Size) -> Bool {
+  node < @ranks.size and (@has_found(node) or not @can_find(node))
+}
+
+pub spec fn Search.has_settings_of(self, other: Search) -> Bool {
+  @ranks == other.ranks and @floor == other.floor and @starts == other.starts
+}
+
+// Whether the search has visited its starts, and followed no link.
+pub spec fn Search.is_fresh(self) -> Bool {
+  @expanded == 0
+    and (every start in @starts { @has_met(start) })
+    and every visit in @visits { visit.parent is none and @starts.has(visit.node) }
+}
+
+// Whether the search has followed only these links, and has skipped none that matters.
+pub spec fn Search.is_search_of(self, links: [List<Size>]) -> Bool {
+  is_ranked(links, @ranks)
+    and (every start in @starts { @has_met(start) })
+    and (every at in 0..@expanded {
+      every next in links[@visits[at].node] { @has_met(next) }
+    })
+    and every visit in @visits {
+      if visit.parent is some(parent) {
+        has_link(links, @visits[parent].node, visit.node)
+      } else {
+        @starts.has(visit.node)
+      }
+    }
+}
+
+// Whether the search found `to` by way of `from`.
+spec fn Search.led_to(self, from: Size, to: Size) -> Bool {
+  to < @positions.size
+    and @positions[to] is some(at)
+    and @visits[at].parent is some(parent)
+    and @visits[parent].node == from
+}
+
+// Whether `nodes` begins at a visit with no parent, and retraces the search from there.
+pub spec fn Search.is_trail(self, nodes: [Size]) -> Bool {
+  nodes.size >= 1
+    and nodes[0] < @positions.size
+    and @positions[nodes[0]] is some(at)
+    and @visits[at].parent is none
+    and every step in 1..nodes.size { @led_to(nodes[step - 1], nodes[step]) }
 }
