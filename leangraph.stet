@@ -4,8 +4,11 @@
 
 pub module
 
+import ./src/adjacency { edges_of }
+import ./src/mirror
 import ./src/numbering
 import ./src/queries
+import ./src/reach { is_needed, is_subset, reaches, same_reachability }
 import ./src/thinning
 
 // A directed graph, which may have loops. It lists each node and each edge once, in the order that
@@ -18,6 +21,8 @@ pub type Graph<N: Key + Copy + Owned> {
   // The same edges, by those numbers: `links[from]` lists the nodes that `from` points to.
   links: List<List<Size>>,
 }
+  claim mirror.is_numbering(@nodes, @numbers) and @links.size == @nodes.size
+  claim mirror.mirrors(@numbers, @edges, edges_of(@links))
 
 // A leaner graph, and the edges that it does without, in their original order.
 pub data Reduction<N: Key + Copy + Owned> { graph: Graph<N>, dropped: List<Dropped<N>> }
@@ -49,6 +54,15 @@ UnknownPin<N: Owned + Shown> is Shown {
 // Builds a graph. A node or an edge that's given twice counts once. An edge can't introduce a node,
 // or a misspelled name would silently cut a chain in two.
 pub fn Graph.new(nodes: [N], edges: [(N, N)]) -> Graph<N> fails UnknownNode<N> {
+  claim succeeds == every edge in edges { nodes.has(edge.0) and nodes.has(edge.1) }
+  claim if succeeds {
+    every node: N { result.nodes.has(node) == nodes.has(node) }
+  }
+
+  claim if succeeds {
+    every edge: (N, N) { result.edges.has(edge) == edges.has(edge) }
+  }
+
   (unique_nodes, numbers) = numbering.number_nodes(nodes)
   for edge in edges {
     if not numbers.has(edge.0) { fail UnknownNode { node: edge.0, edge } }
@@ -79,14 +93,27 @@ pub fn Graph.reduce(self, pinned: [(N, N)] = []) -> Reduction<N> fails UnknownPi
 // Returns just the graph that `reduce` would. That saves the memory for the paths, which together
 // can be far larger than the input.
 pub fn Graph.thinned(self, pinned: [(N, N)] = []) -> Graph<N> fails UnknownPin<N> {
+  claim succeeds == is_subset(pinned, @edges)
+  claim if succeeds { result.is_reduction_of(self, pinned) }
+
   all_edges = Set.of(@edges)
   for edge in pinned {
     if not all_edges.has(edge) { fail UnknownPin { edge } }
   }
 
   var links = copy @links
-  thinning.thin(edit links, numbering.links_of(@numbers, Set.of(pinned).into_list()))
+  pins = numbering.links_of(@numbers, Set.of(pinned).into_list())
+  prove mirror.mirrors(@numbers, pinned, edges_of(pins))
+  thinning.thin(edit links, pins)
   edges = numbering.edges_among(@numbers, @edges, links)
+  proof mirror.reduction_carries_over(
+    @nodes,
+    @numbers,
+    @edges,
+    edges_of(@links),
+    edges,
+    edges_of(links),
+  )
   Graph { ..self, edges, links }
 }
 
@@ -116,4 +143,13 @@ fn Graph.replacements(self, edges: [(N, N)]) -> List<Dropped<N>> {
   }
 
   dropped
+}
+
+// What `reduce` and `thinned` promise of the graph that they return.
+pub spec fn Graph.is_reduction_of(self, original: Graph<N>, pinned: [(N, N)]) -> Bool {
+  @nodes == original.nodes
+    and same_reachability(@edges, original.edges)
+    and is_subset(@edges, original.edges)
+    and is_subset(pinned, @edges)
+    and every edge in @edges { pinned.has(edge) or is_needed(@edges, edge) }
 }

@@ -84,3 +84,20 @@ pub proof fn reaches_by_targets(links: [List<Size>], source: Size, goal: Size) {
 
   reach.stays_inside(edges, node => covers(links, targets, node), source, goal)
 }
+
+pub proof fn covers_through(links: [List<Size>], starts: [Size], middles: [Size]) {
+  require every middle in middles { covers(links, starts, middle) }
+  claim every goal: Size {
+    if covers(links, middles, goal) { covers(links, starts, goal) }
+  } by {
+    prove every middle in middles {
+      if reaches(edges_of(links), middle, goal) { covers(links, starts, goal) }
+    } by {
+      prove every start in starts {
+        if reaches(edges_of(links), start, middle) { reaches(edges_of(links), start, goal) }
+      } by {
+        reach.reaches_through(edges_of(links), start, middle, goal)
+      }
+    }
+  }
+}

@@ -1,9 +1,19 @@
 // Translates the caller's nodes into numbers, so that a search indexes lists and hashes nothing.
 
+import ./adjacency { edges_of, has_link }
+import ./mirror { are_known, is_numbering, mirrors }
+import ./reach { is_subset }
+
 // Returns the nodes without repeats, and the position of each in that list.
 pub fn number_nodes<N: Key + Copy + Owned>(nodes: [N]) -> (List<N>, Map<N, Size>) {
+  claim is_numbering(result.0, result.1)
+  claim every node: N { result.1.has(node) == nodes.has(node) }
+
   var unique_nodes = List<N>(), numbers = Map<N, Size>()
-  for node in nodes {
+  for at, node in nodes {
+    invariant is_numbering(unique_nodes, numbers)
+    invariant every other: N { numbers.has(other) == nodes[..at].has(other) }
+
     if numbers.has(node) { continue }
     numbers[node] = unique_nodes.size
     unique_nodes.push(node)
@@ -14,8 +24,21 @@ pub fn number_nodes<N: Key + Copy + Owned>(nodes: [N]) -> (List<N>, Map<N, Size>
 
 // Returns the numbers of the nodes that each node points to, in the order of `edges`.
 pub fn links_of<N: Key + Copy + Owned>(numbers: Map<N, Size>, edges: [(N, N)]) -> List<List<Size>> {
+  proved require are_known(numbers, edges), every _, number in numbers { number < numbers.size }
+  claim result.size == numbers.size and mirrors(numbers, edges, edges_of(result))
+
   var links = List.filled(numbers.size, List<Size>())
-  for (from, to) in edges { links[numbers[from]].push(numbers[to]) }
+  for at, (from, to) in edges {
+    invariant links.size == numbers.size and mirrors(numbers, edges[..at], edges_of(links))
+
+    spec before = links
+    links[numbers[from]].push(numbers[to])
+    prove every pair: (Size, Size) {
+      edges_of(links).has(pair)
+        == (edges_of(before).has(pair) or pair == (numbers[from], numbers[to]))
+    }
+  }
+
   links
 }
 
@@ -38,6 +61,11 @@ pub fn edges_among<N: Key + Copy + Owned>(
   edges: [(N, N)],
   links: [List<Size>],
 ) -> List<(N, N)> {
+  proved require are_known(numbers, edges), every _, number in numbers { number < links.size }
+  claim every edge: (N, N) {
+    result.has(edge) == (edges.has(edge) and edges_of(links).has(mirror.pair_of(numbers, edge)))
+  }
+
   targets = links.map(row => Set.of(row))
   edges.filter(((from, to)) => targets[numbers[from]].has(numbers[to]))
 }

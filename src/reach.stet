@@ -18,9 +18,30 @@ pub spec fn reaches<N: Equal + Copy>(edges: [(N, N)], from: N, to: N) -> Bool {
   any walk: Walk<N> { is_path(edges, walk.nodes, from, to) }
 }
 
+pub spec fn same_reachability<N: Equal + Copy>(edges: [(N, N)], others: [(N, N)]) -> Bool {
+  every from: N, to: N { reaches(edges, from, to) == reaches(others, from, to) }
+}
+
 // Whether `edges` has a path for each of `others`.
 pub spec fn implies<N: Equal + Copy>(edges: [(N, N)], others: [(N, N)]) -> Bool {
   every other in others { reaches(edges, other.0, other.1) }
+}
+
+pub spec fn is_subset<T: Equal + Copy>(items: [T], others: [T]) -> Bool {
+  every item in items { others.has(item) }
+}
+
+pub spec fn without<N: Equal + Copy>(edges: [(N, N)], removed: (N, N)) -> List<(N, N)> {
+  opaque
+
+  claim every edge: (N, N) { result.has(edge) == (edges.has(edge) and edge != removed) }
+
+  edges.filter(edge => edge != removed)
+}
+
+// Whether `edge` is the only way from its start to its end.
+pub spec fn is_needed<N: Equal + Copy>(edges: [(N, N)], edge: (N, N)) -> Bool {
+  not reaches(without(edges, edge), edge.0, edge.1)
 }
 
 pub proof fn path_reaches<N: Equal + Copy>(edges: [(N, N)], path: [N], from: N, to: N) {
@@ -88,6 +109,28 @@ proof fn implied_steps<N: Equal + Copy>(
   if steps > 1 {
     implied_steps(edges, others, path, from, to, steps - 1)
     reaches_through(edges, from, path[steps - 1], path[steps])
+  }
+}
+
+pub proof fn subset_reaches<N: Equal + Copy>(fewer: [(N, N)], edges: [(N, N)]) {
+  require is_subset(fewer, edges)
+  claim every from: N, to: N {
+    if reaches(fewer, from, to) { reaches(edges, from, to) }
+  }
+
+  prove every edge in fewer { reaches(edges, edge.0, edge.1) } by {
+    edge_reaches(edges, edge.0, edge.1)
+  }
+
+  implied_reaches(edges, fewer)
+}
+
+pub proof fn stays_needed<N: Equal + Copy>(fewer: [(N, N)], edges: [(N, N)]) {
+  require is_subset(fewer, edges)
+  claim every edge: (N, N) {
+    if is_needed(edges, edge) { is_needed(fewer, edge) }
+  } by {
+    subset_reaches(without(fewer, edge), without(edges, edge))
   }
 }
 

@@ -5,40 +5,73 @@
 // works the same way inside a loop as outside one. Later steps only remove links, so a link that
 // was needed stays needed.
 
-import ./adjacency { are_below, is_ranked }
+part proofs/thinning
+
+import ./adjacency { are_below, covers, edges_of, has_link, is_ranked }
 import ./ranking
+import ./reach { implies, is_needed, is_subset, reaches }
 import ./search { Search }
 
 // Removes links until each one that's left is needed, or is among `pins`.
 pub fn thin(edit links: List<List<Size>>, pins: [List<Size>]) {
-  require pins.size == links.size
-  require every from, targets in pins {
-    every to in targets { links[from].has(to) }
+  proved require pins.size == links.size, is_subset(edges_of(pins), edges_of(links))
+  claim is_thinning(old links, pins, links)
+  claim every edge in edges_of(links) {
+    edges_of(pins).has(edge) or is_needed(edges_of(links), edge)
   }
 
   ranks = ranking.ranks_of(links)
   var search = Search.new(ranks)
 
   // In this order, most of what a search passes through has been thinned already.
-  for node in ranking.lowest_first(ranks) {
-    invariant is_ranked(links, ranks) and search.ranks == ranks
+  order = ranking.lowest_first(ranks)
+  proof unchanged_is_thinning(links, pins)
+  for at, node in order {
+    invariant is_ranked(links, search.ranks) and is_thinning(old links, pins, links)
+    invariant every earlier in order[..at] { is_thin_at(links, pins, earlier) }
 
-    thin_node(edit search, edit links, node, pins[node])
+    spec before = links
+    thin_node(edit search, edit links, pins, node)
+    proof reach.implied_reaches(edges_of(links), edges_of(before))
+    proof reach.stays_needed(edges_of(links), edges_of(before))
   }
 }
 
-fn thin_node(edit search: Search, edit links: List<List<Size>>, node: Size, pinned: [Size]) {
+fn thin_node(edit search: Search, edit links: List<List<Size>>, pins: [List<Size>], node: Size) {
   proved require is_ranked(links, search.ranks), node < links.size
-  proved require every target in pinned { links[node].has(target) }
-  claim search.ranks == old search.ranks and is_ranked(links, search.ranks)
+  proved require pins.size == links.size, is_subset(edges_of(pins), edges_of(links))
+  claim is_ranked(links, search.ranks)
+  claim is_thinning(old links, pins, links) and is_thin_at(links, pins, node)
 
+  prove every to in pins[node] { links[node].has(to) } by { prove edges_of(pins).has((node, to)) }
   targets = replace(edit links[node], [])
+  spec cut = links
+  links[node] = choose_targets(edit search, links, pins[node], targets)
+  proof covering_is_thinning(old links, cut, links, pins, node)
+  proof lone_targets_are_needed(cut, links, pins, node)
+}
+
+// Returns the pinned targets, and just enough of the others to reach the rest.
+fn choose_targets(
+  edit search: Search,
+  links: [List<Size>],
+  pinned: [Size],
+  targets: [Size],
+) -> List<Size> {
+  proved require is_ranked(links, search.ranks),
+    are_below(targets, links.size),
+    is_subset(pinned, targets)
+  claim search.ranks == old search.ranks
+  claim is_subset(pinned, result) and is_subset(result, targets)
+  claim every target in targets { covers(links, result, target) }
+  claim every target in result { pinned.has(target) or is_lone(links, result, target) }
 
   // One pass drops the targets that an earlier one leads to. A second pass, in the other direction,
   // drops those that a later one leads to.
-  var survivors = sift(edit search, links, pinned, targets)
-  survivors.reverse()
-  links[node] = pinned + sift(edit search, links, pinned, survivors)
+  survivors = sift(edit search, links, pinned, targets)
+  chosen = sift(edit search, links, pinned, survivors.reversed())
+  proof adjacency.covers_through(links, pinned + chosen, pinned + survivors)
+  pinned + chosen
 }
 
 // Returns the targets that can't be reached from a pinned node, or from a target chosen earlier.
@@ -46,14 +79,17 @@ fn sift(edit search: Search, links: [List<Size>], pinned: [Size], targets: [Size
   proved require is_ranked(links, search.ranks)
   proved require are_below(pinned, links.size), are_below(targets, links.size)
   claim search.ranks == old search.ranks
-  claim every target in result { targets.has(target) }
+  claim is_sifted(links, pinned, targets, result)
+  claim if none_leads_back(links, targets) { none_leads_back(links, result) }
 
   var chosen = List<Size>()
   search.restart(pinned, targets)
-  for target in targets {
+  for at, target in targets {
     invariant search.is_search_of(links) and search.ranks == old search.ranks
+    invariant search.starts == pinned + chosen
     invariant every goal in targets { search.can_find(goal) }
-    invariant every node in chosen { targets.has(node) }
+    invariant is_sifted(links, pinned, targets[..at], chosen)
+    invariant if none_leads_back(links, targets) { none_leads_back(links, chosen) }
 
     if search.find(links, target) { continue }
     search.add_start(target)
@@ -61,4 +97,12 @@ fn sift(edit search: Search, links: [List<Size>], pinned: [Size], targets: [Size
   }
 
   chosen
+}
+
+// Whether `kept` has the pins, has only links of `links`, and has a path for each of those.
+pub spec fn is_thinning(links: [List<Size>], pins: [List<Size>], kept: [List<Size>]) -> Bool {
+  kept.size == links.size
+    and is_subset(edges_of(pins), edges_of(kept))
+    and is_subset(edges_of(kept), edges_of(links))
+    and implies(edges_of(kept), edges_of(links))
 }

@@ -1,0 +1,182 @@
+// Ties the caller's edges to their numbered copy, so that what's proved of one holds for the other.
+// Nothing here is compiled.
+
+import ./reach { Walk, implies, is_needed, is_path, is_subset, reaches, without }
+
+// Whether `numbers` gives each node's position in `nodes`, and nothing else.
+pub spec fn is_numbering<N: Key + Copy>(nodes: [N], numbers: Map<N, Size>) -> Bool {
+  numbers.size == nodes.size
+    and (every at, node in nodes { numbers.has(node) and numbers[node] == at })
+    and every node, number in numbers { number < nodes.size and nodes[number] == node }
+}
+
+pub spec fn are_known<N: Key + Copy>(numbers: Map<N, Size>, edges: [(N, N)]) -> Bool {
+  every edge in edges { numbers.has(edge.0) and numbers.has(edge.1) }
+}
+
+// The 0 only gives the term a value for every node. No claim relies on it.
+spec fn number_of<N: Key + Copy>(numbers: Map<N, Size>, node: N) -> Size {
+  numbers.get(node) else 0
+}
+
+pub spec fn pair_of<N: Key + Copy>(numbers: Map<N, Size>, edge: (N, N)) -> (Size, Size) {
+  (number_of(numbers, edge.0), number_of(numbers, edge.1))
+}
+
+// Whether `pairs` has the numbers of `edges`, and nothing else.
+pub spec fn mirrors<N: Key + Copy>(
+  numbers: Map<N, Size>,
+  edges: [(N, N)],
+  pairs: [(Size, Size)],
+) -> Bool {
+  are_known(numbers, edges)
+    and (every edge in edges { pairs.has(pair_of(numbers, edge)) })
+    and every pair in pairs {
+      any edge in edges { pair_of(numbers, edge) == pair }
+    }
+}
+
+// Whether `names` has the node for each number of `path`.
+pub spec fn is_named<N: Key + Copy>(nodes: [N], path: [Size], names: [N]) -> Bool {
+  names.size == path.size
+    and every at, number in path { number < nodes.size and names[at] == nodes[number] }
+}
+
+pub proof fn path_carries_over<N: Key + Copy>(
+  nodes: [N],
+  numbers: Map<N, Size>,
+  edges: [(N, N)],
+  pairs: [(Size, Size)],
+  path: [Size],
+  names: [N],
+  from: N,
+  to: N,
+) {
+  require is_numbering(nodes, numbers),
+    mirrors(numbers, edges, pairs),
+    numbers.has(from),
+    numbers.has(to)
+  require is_path(pairs, path, numbers[from], numbers[to]), is_named(nodes, path, names)
+  claim is_path(edges, names, from, to)
+
+  prove every step in 1..path.size { edges.has((names[step - 1], names[step])) } by {
+    prove pairs.has((path[step - 1], path[step]))
+  }
+}
+
+pub proof fn reach_carries_over<N: Key + Copy>(
+  nodes: [N],
+  numbers: Map<N, Size>,
+  edges: [(N, N)],
+  pairs: [(Size, Size)],
+  from: N,
+  to: N,
+) {
+  require is_numbering(nodes, numbers), mirrors(numbers, edges, pairs)
+  claim reaches(edges, from, to)
+    == (numbers.has(from) and numbers.has(to) and reaches(pairs, numbers[from], numbers[to]))
+
+  if reaches(edges, from, to) {
+    numbers_reach(numbers, edges, pairs, from, to)
+  } else if numbers.has(from) and numbers.has(to) and reaches(pairs, numbers[from], numbers[to]) {
+    names_reach(nodes, numbers, edges, pairs, from, to)
+  }
+}
+
+proof fn numbers_reach<N: Key + Copy>(
+  numbers: Map<N, Size>,
+  edges: [(N, N)],
+  pairs: [(Size, Size)],
+  from: N,
+  to: N,
+) {
+  require mirrors(numbers, edges, pairs), reaches(edges, from, to)
+  claim numbers.has(from) and numbers.has(to) and reaches(pairs, numbers[from], numbers[to])
+
+  prove every walk: Walk<N> {
+    if is_path(edges, walk.nodes, from, to) {
+      numbers.has(from) and numbers.has(to) and reaches(pairs, numbers[from], numbers[to])
+    }
+  } by {
+    names = walk.nodes
+    path = names.map(node => number_of(numbers, node))
+    prove edges.has((names[0], names[1]))
+      and edges.has((names[names.size - 2], names[names.size - 1]))
+    prove every step in 1..path.size { pairs.has((path[step - 1], path[step])) } by {
+      prove edges.has((names[step - 1], names[step]))
+    }
+
+    reach.path_reaches(pairs, path, numbers[from], numbers[to])
+  }
+}
+
+proof fn names_reach<N: Key + Copy>(
+  nodes: [N],
+  numbers: Map<N, Size>,
+  edges: [(N, N)],
+  pairs: [(Size, Size)],
+  from: N,
+  to: N,
+) {
+  require is_numbering(nodes, numbers), mirrors(numbers, edges, pairs)
+  require numbers.has(from), numbers.has(to), reaches(pairs, numbers[from], numbers[to])
+  claim reaches(edges, from, to)
+
+  prove every walk: Walk<Size> {
+    if is_path(pairs, walk.nodes, numbers[from], numbers[to]) { reaches(edges, from, to) }
+  } by {
+    path = walk.nodes
+    names = path.map(number => if number < nodes.size { nodes[number] } else { from })
+    prove every step in 1..path.size { path[step] < nodes.size } by {
+      prove pairs.has((path[step - 1], path[step]))
+    }
+
+    path_carries_over(nodes, numbers, edges, pairs, path, names, from, to)
+    reach.path_reaches(edges, names, from, to)
+  }
+}
+
+proof fn need_carries_over<N: Key + Copy>(
+  nodes: [N],
+  numbers: Map<N, Size>,
+  edges: [(N, N)],
+  pairs: [(Size, Size)],
+  edge: (N, N),
+) {
+  require is_numbering(nodes, numbers), mirrors(numbers, edges, pairs), edges.has(edge)
+  claim is_needed(edges, edge) == is_needed(pairs, pair_of(numbers, edge))
+
+  pair = pair_of(numbers, edge)
+  prove every other in edges { (pair_of(numbers, other) == pair) == (other == edge) }
+  reach_carries_over(nodes, numbers, without(edges, edge), without(pairs, pair), edge.0, edge.1)
+}
+
+pub proof fn reduction_carries_over<N: Key + Copy>(
+  nodes: [N],
+  numbers: Map<N, Size>,
+  edges: [(N, N)],
+  pairs: [(Size, Size)],
+  kept: [(N, N)],
+  kept_pairs: [(Size, Size)],
+) {
+  require is_numbering(nodes, numbers), mirrors(numbers, edges, pairs)
+  require is_subset(kept_pairs, pairs), implies(kept_pairs, pairs)
+  require every edge: (N, N) {
+    kept.has(edge) == (edges.has(edge) and kept_pairs.has(pair_of(numbers, edge)))
+  }
+
+  claim mirrors(numbers, kept, kept_pairs) and reach.same_reachability(kept, edges)
+  claim every edge in kept {
+    is_needed(kept, edge) == is_needed(kept_pairs, pair_of(numbers, edge))
+  } by {
+    need_carries_over(nodes, numbers, kept, kept_pairs, edge)
+  }
+
+  prove mirrors(numbers, kept, kept_pairs)
+  prove every edge in edges { reaches(kept, edge.0, edge.1) } by {
+    reach_carries_over(nodes, numbers, kept, kept_pairs, edge.0, edge.1)
+  }
+
+  reach.implied_reaches(kept, edges)
+  reach.subset_reaches(kept, edges)
+}
