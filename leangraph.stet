@@ -8,7 +8,7 @@ import ./src/adjacency { edges_of }
 import ./src/mirror
 import ./src/numbering
 import ./src/queries
-import ./src/reach { is_needed, is_subset, reaches, same_reachability }
+import ./src/reach { is_needed, is_path, is_subset, reaches, same_reachability }
 import ./src/thinning
 
 // A directed graph, which may have loops. It lists each node and each edge once, in the order that
@@ -77,16 +77,44 @@ pub fn Graph.new(nodes: [N], edges: [(N, N)]) -> Graph<N> fails UnknownNode<N> {
 // Returns a shortest path, with both of its ends, or none if `from` doesn't reach `to`. A path has
 // at least one edge, so a node reaches itself only if it's on a loop.
 pub fn Graph.path(self, from: N, to: N) -> List<N>? {
+  claim (result is not none) == reaches(@edges, from, to)
+  claim if result is some(path) { is_path(@edges, path, from, to) }
+
+  proof mirror.reach_carries_over(@nodes, @numbers, @edges, edges_of(@links))
   source = try @numbers.get(from)
   goal = try @numbers.get(to)
-  numbering.named(@nodes, try queries.shortest_path(@links, source, goal))
+  proof adjacency.bounded_is_closed(@links)
+  numbered = try queries.shortest_path(@links, source, goal)
+  path = numbering.named(@nodes, numbered)
+  proof mirror.path_carries_over(@nodes, @numbers, @edges, edges_of(@links), numbered, path)
+  path
 }
 
 // Removes the redundant edges, apart from those that are `pinned`, and gives a path for each.
 pub fn Graph.reduce(self, pinned: [(N, N)] = []) -> Reduction<N> fails UnknownPin<N> {
+  claim succeeds == is_subset(pinned, @edges)
+  claim if succeeds { result.graph.is_reduction_of(self, pinned) }
+
+  // No edge goes missing without an explanation.
+  claim if succeeds {
+    every edge in @edges {
+      result.graph.edges.has(edge) or any dropped in result.dropped { dropped.edge == edge }
+    }
+  }
+
+  claim if succeeds {
+    every dropped in result.dropped {
+      @edges.has(dropped.edge)
+        and not result.graph.edges.has(dropped.edge)
+        and is_path(result.graph.edges, dropped.path, dropped.edge.0, dropped.edge.1)
+    }
+  }
+
   graph = @thinned(pinned)
   kept = Set.of(graph.edges)
-  dropped = graph.replacements(@edges.filter(edge => not kept.has(edge)))
+  redundant = @edges.filter(edge => not kept.has(edge))
+  proof reach.implies_itself(@edges)
+  dropped = graph.replacements(redundant)
   Reduction { graph, dropped }
 }
 
@@ -118,10 +146,21 @@ pub fn Graph.thinned(self, pinned: [(N, N)] = []) -> Graph<N> fails UnknownPin<N
 }
 
 // Says whether the same nodes reach the same nodes in both graphs.
-pub fn Graph.is_equivalent_to(self, other: Graph<N>) -> Bool { @difference_from(other) is none }
+pub fn Graph.is_equivalent_to(self, other: Graph<N>) -> Bool {
+  claim result == same_reachability(@edges, other.edges)
+
+  @difference_from(other) is none
+}
 
 // Returns a relation that only one of the graphs implies, or none if they're equivalent.
 pub fn Graph.difference_from(self, other: Graph<N>) -> Difference<N>? {
+  claim match result {
+    none => same_reachability(@edges, other.edges)
+    some(:only_here(from, to)) => reaches(@edges, from, to) and not reaches(other.edges, from, to)
+    some(:only_in_other(from, to)) =>
+      reaches(other.edges, from, to) and not reaches(@edges, from, to)
+  }
+
   if other.find_unimplied(@edges) is some((from, to)) { return :only_here(from, to) }
   if @find_unimplied(other.edges) is some((from, to)) { return :only_in_other(from, to) }
   none
@@ -129,17 +168,44 @@ pub fn Graph.difference_from(self, other: Graph<N>) -> Difference<N>? {
 
 // Returns one of `edges` for which this graph has no path, if there is one.
 fn Graph.find_unimplied(self, edges: [(N, N)]) -> (N, N)? {
+  claim if result is some((from, to)) {
+    reaches(edges, from, to) and not reaches(@edges, from, to)
+  } else {
+    every from: N, to: N {
+      if reaches(edges, from, to) { reaches(@edges, from, to) }
+    }
+  }
+
+  proof mirror.reach_carries_over(@nodes, @numbers, @edges, edges_of(@links))
+  proof reach.implies_itself(edges)
   for edge in edges {
     if not @numbers.has(edge.0) or not @numbers.has(edge.1) { return edge }
   }
 
-  edges[try queries.find_unreachable(@links, numbering.numbered(@numbers, edges))]
+  pairs = numbering.numbered(@numbers, edges)
+  if queries.find_unreachable(@links, pairs) is some(at) { return edges[at] }
+  proof reach.implied_reaches(@edges, edges)
+  none
 }
 
 fn Graph.replacements(self, edges: [(N, N)]) -> List<Dropped<N>> {
+  proved require reach.implies(@edges, edges)
+  claim result.size == edges.size
+  claim every at, edge in edges {
+    result[at].edge == edge and is_path(@edges, result[at].path, edge.0, edge.1)
+  }
+
+  proof mirror.reach_carries_over(@nodes, @numbers, @edges, edges_of(@links))
   var dropped = List<Dropped<N>>()
-  for at, path in queries.shortest_paths(@links, numbering.numbered(@numbers, edges)) {
-    dropped.push(Dropped { edge: edges[at], path: numbering.named(@nodes, path) })
+  for at, numbered in queries.shortest_paths(@links, numbering.numbered(@numbers, edges)) {
+    invariant dropped.size == at
+    invariant every done, edge in edges[..at] {
+      dropped[done].edge == edge and is_path(@edges, dropped[done].path, edge.0, edge.1)
+    }
+
+    path = numbering.named(@nodes, numbered)
+    proof mirror.path_carries_over(@nodes, @numbers, @edges, edges_of(@links), numbered, path)
+    dropped.push(Dropped { edge: edges[at], path })
   }
 
   dropped

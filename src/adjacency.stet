@@ -49,6 +49,15 @@ pub spec fn covers(links: [List<Size>], starts: [Size], goal: Size) -> Bool {
   any start in starts { start == goal or reaches(edges_of(links), start, goal) }
 }
 
+pub proof fn bounded_is_closed(links: [List<Size>]) {
+  require links.size <= 1 << 56, every edge in edges_of(links) { edge.1 < links.size }
+  claim is_closed(links)
+
+  prove every from in 0..links.size { are_below(links[from], links.size) } by {
+    prove every to in links[from] { to < links.size } by { prove edges_of(links).has((from, to)) }
+  }
+}
+
 pub proof fn covers_next(links: [List<Size>], starts: [Size], node: Size, next: Size) {
   require covers(links, starts, node), has_link(links, node, next)
   claim covers(links, starts, next)

@@ -49,15 +49,10 @@ pub proof fn path_carries_over<N: Key + Copy>(
   pairs: [(Size, Size)],
   path: [Size],
   names: [N],
-  from: N,
-  to: N,
 ) {
-  require is_numbering(nodes, numbers),
-    mirrors(numbers, edges, pairs),
-    numbers.has(from),
-    numbers.has(to)
-  require is_path(pairs, path, numbers[from], numbers[to]), is_named(nodes, path, names)
-  claim is_path(edges, names, from, to)
+  require is_numbering(nodes, numbers), mirrors(numbers, edges, pairs), is_named(nodes, path, names)
+  require path.size >= 2, is_path(pairs, path, path[0], path[path.size - 1])
+  claim is_path(edges, names, names[0], names[names.size - 1])
 
   prove every step in 1..path.size { edges.has((names[step - 1], names[step])) } by {
     prove pairs.has((path[step - 1], path[step]))
@@ -69,17 +64,17 @@ pub proof fn reach_carries_over<N: Key + Copy>(
   numbers: Map<N, Size>,
   edges: [(N, N)],
   pairs: [(Size, Size)],
-  from: N,
-  to: N,
 ) {
   require is_numbering(nodes, numbers), mirrors(numbers, edges, pairs)
-  claim reaches(edges, from, to)
-    == (numbers.has(from) and numbers.has(to) and reaches(pairs, numbers[from], numbers[to]))
-
-  if reaches(edges, from, to) {
-    numbers_reach(numbers, edges, pairs, from, to)
-  } else if numbers.has(from) and numbers.has(to) and reaches(pairs, numbers[from], numbers[to]) {
-    names_reach(nodes, numbers, edges, pairs, from, to)
+  claim every from: N, to: N {
+    reaches(edges, from, to)
+      == (numbers.has(from) and numbers.has(to) and reaches(pairs, numbers[from], numbers[to]))
+  } by {
+    if reaches(edges, from, to) {
+      numbers_reach(numbers, edges, pairs, from, to)
+    } else if numbers.has(from) and numbers.has(to) and reaches(pairs, numbers[from], numbers[to]) {
+      names_reach(nodes, numbers, edges, pairs, from, to)
+    }
   }
 }
 
@@ -131,7 +126,7 @@ proof fn names_reach<N: Key + Copy>(
       prove pairs.has((path[step - 1], path[step]))
     }
 
-    path_carries_over(nodes, numbers, edges, pairs, path, names, from, to)
+    path_carries_over(nodes, numbers, edges, pairs, path, names)
     reach.path_reaches(edges, names, from, to)
   }
 }
@@ -148,7 +143,7 @@ proof fn need_carries_over<N: Key + Copy>(
 
   pair = pair_of(numbers, edge)
   prove every other in edges { (pair_of(numbers, other) == pair) == (other == edge) }
-  reach_carries_over(nodes, numbers, without(edges, edge), without(pairs, pair), edge.0, edge.1)
+  reach_carries_over(nodes, numbers, without(edges, edge), without(pairs, pair))
 }
 
 pub proof fn reduction_carries_over<N: Key + Copy>(
@@ -173,10 +168,8 @@ pub proof fn reduction_carries_over<N: Key + Copy>(
   }
 
   prove mirrors(numbers, kept, kept_pairs)
-  prove every edge in edges { reaches(kept, edge.0, edge.1) } by {
-    reach_carries_over(nodes, numbers, kept, kept_pairs, edge.0, edge.1)
-  }
 
+  reach_carries_over(nodes, numbers, kept, kept_pairs)
   reach.implied_reaches(kept, edges)
   reach.subset_reaches(kept, edges)
 }

@@ -47,6 +47,10 @@ pub fn numbered<N: Key + Copy + Owned>(
   numbers: Map<N, Size>,
   edges: [(N, N)],
 ) -> List<(Size, Size)> {
+  proved require are_known(numbers, edges)
+  claim result.size == edges.size
+  claim every at, edge in edges { result[at] == mirror.pair_of(numbers, edge) }
+
   edges.map(((from, to)) => (numbers[from], numbers[to]))
 }
 

@@ -7,11 +7,8 @@ import ./search { Search }
 
 // Returns a shortest path of at least one link, if there is one.
 pub fn shortest_path(links: [List<Size>], source: Size, goal: Size) -> List<Size>? {
-  require source < links.size, goal < links.size
-  require every targets in links {
-    every to in targets { to < links.size }
-  }
-
+  proved require source < links.size, goal < links.size
+  proved require adjacency.is_closed(links)
   claim (result is not none) == reaches(edges_of(links), source, goal)
   claim if result is some(path) { is_path(edges_of(links), path, source, goal) }
 
@@ -23,7 +20,8 @@ pub fn shortest_path(links: [List<Size>], source: Size, goal: Size) -> List<Size
 
 // Returns a shortest path for each pair. Every pair has to have one.
 pub fn shortest_paths(links: [List<Size>], pairs: [(Size, Size)]) -> List<List<Size>> {
-  require every pair in pairs { pair.0 < links.size and pair.1 < links.size }
+  proved require every pair in pairs { pair.0 < links.size and pair.1 < links.size }
+  proved require reach.implies(edges_of(links), pairs)
   claim result.size == pairs.size
   claim every at, pair in pairs { is_path(edges_of(links), result[at], pair.0, pair.1) }
 
@@ -54,7 +52,7 @@ pub fn shortest_paths(links: [List<Size>], pairs: [(Size, Size)]) -> List<List<S
 
 // Returns the position of a pair that has no path, if there is one.
 pub fn find_unreachable(links: [List<Size>], pairs: [(Size, Size)]) -> Size? {
-  require every pair in pairs { pair.0 < links.size and pair.1 < links.size }
+  proved require every pair in pairs { pair.0 < links.size and pair.1 < links.size }
   claim if result is some(at) {
     at < pairs.size and not reaches(edges_of(links), pairs[at].0, pairs[at].1)
   } else {

@@ -63,6 +63,14 @@ pub proof fn edge_reaches<N: Equal + Copy>(edges: [(N, N)], from: N, to: N) {
   path_reaches(edges, [from, to], from, to)
 }
 
+pub proof fn implies_itself<N: Equal + Copy>(edges: [(N, N)]) {
+  claim implies(edges, edges)
+
+  prove every edge in edges { reaches(edges, edge.0, edge.1) } by {
+    edge_reaches(edges, edge.0, edge.1)
+  }
+}
+
 pub proof fn reaches_through<N: Equal + Copy>(edges: [(N, N)], from: N, middle: N, to: N) {
   require reaches(edges, from, middle), reaches(edges, middle, to)
   claim reaches(edges, from, to)

@@ -25,7 +25,7 @@ pub fn thin(edit links: List<List<Size>>, pins: [List<Size>]) {
 
   // In this order, most of what a search passes through has been thinned already.
   order = ranking.lowest_first(ranks)
-  proof unchanged_is_thinning(links, pins)
+  proof reach.implies_itself(edges_of(links))
   for at, node in order {
     invariant is_ranked(links, search.ranks) and is_thinning(old links, pins, links)
     invariant every earlier in order[..at] { is_thin_at(links, pins, earlier) }

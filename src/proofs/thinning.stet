@@ -31,15 +31,6 @@ spec fn is_sifted(links: [List<Size>], pinned: [Size], targets: [Size], chosen: 
     }
 }
 
-proof fn unchanged_is_thinning(links: [List<Size>], pins: [List<Size>]) {
-  require is_subset(edges_of(pins), edges_of(links))
-  claim is_thinning(links, pins, links)
-
-  prove every edge in edges_of(links) { reaches(edges_of(links), edge.0, edge.1) } by {
-    reach.edge_reaches(edges_of(links), edge.0, edge.1)
-  }
-}
-
 // Whether `cut` is `links` without the links from `node`.
 spec fn is_cut(cut: [List<Size>], links: [List<Size>], node: Size) -> Bool {
   node < links.size and cut == links.with_item_at(node, [])
