@@ -4,6 +4,9 @@
 
 pub module
 
+must terminate
+must only panic explicitly
+
 import ./src/adjacency { edges_of }
 import ./src/mirror
 import ./src/numbering
@@ -84,10 +87,7 @@ pub fn Graph.path(self, from: N, to: N) -> List<N>? {
   source = try @numbers.get(from)
   goal = try @numbers.get(to)
   proof adjacency.bounded_is_closed(@links)
-  numbered = try queries.shortest_path(@links, source, goal)
-  path = numbering.named(@nodes, numbered)
-  proof mirror.path_carries_over(@nodes, @numbers, @edges, edges_of(@links), numbered, path)
-  path
+  @named(try queries.shortest_path(@links, source, goal))
 }
 
 // Removes the redundant edges, apart from those that are `pinned`, and gives a path for each.
@@ -197,18 +197,28 @@ fn Graph.replacements(self, edges: [(N, N)]) -> List<Dropped<N>> {
 
   proof mirror.reach_carries_over(@nodes, @numbers, @edges, edges_of(@links))
   var dropped = List<Dropped<N>>()
-  for at, numbered in queries.shortest_paths(@links, numbering.numbered(@numbers, edges)) {
+  for at, path in queries.shortest_paths(@links, numbering.numbered(@numbers, edges)) {
     invariant dropped.size == at
     invariant every done, edge in edges[..at] {
       dropped[done].edge == edge and is_path(@edges, dropped[done].path, edge.0, edge.1)
     }
 
-    path = numbering.named(@nodes, numbered)
-    proof mirror.path_carries_over(@nodes, @numbers, @edges, edges_of(@links), numbered, path)
-    dropped.push(Dropped { edge: edges[at], path })
+    dropped.push(Dropped { edge: edges[at], path: @named(path) })
   }
 
   dropped
+}
+
+// Turns a path of numbers back into the caller's nodes.
+fn Graph.named(self, path: [Size]) -> List<N> {
+  proved require path.size >= 2 and is_path(edges_of(@links), path, path[0], path[path.size - 1])
+  claim mirror.is_named(@nodes, path, result)
+  claim is_path(@edges, result, result[0], result[result.size - 1])
+
+  proof mirror.path_is_known(@nodes, @numbers, @edges, edges_of(@links), path)
+  names = path.map(number => @nodes[number])
+  proof mirror.path_carries_over(@nodes, @numbers, @edges, edges_of(@links), path, names)
+  names
 }
 
 // What `reduce` and `thinned` promise of the graph that they return.

@@ -42,6 +42,22 @@ pub spec fn is_named<N: Key + Copy>(nodes: [N], path: [Size], names: [N]) -> Boo
     and every at, number in path { number < nodes.size and names[at] == nodes[number] }
 }
 
+pub proof fn path_is_known<N: Key + Copy>(
+  nodes: [N],
+  numbers: Map<N, Size>,
+  edges: [(N, N)],
+  pairs: [(Size, Size)],
+  path: [Size],
+) {
+  require is_numbering(nodes, numbers), mirrors(numbers, edges, pairs)
+  require path.size >= 2, is_path(pairs, path, path[0], path[path.size - 1])
+  claim every number in path { number < nodes.size }
+
+  prove every step in 1..path.size { path[step - 1] < nodes.size and path[step] < nodes.size } by {
+    prove pairs.has((path[step - 1], path[step]))
+  }
+}
+
 pub proof fn path_carries_over<N: Key + Copy>(
   nodes: [N],
   numbers: Map<N, Size>,
@@ -122,10 +138,7 @@ proof fn names_reach<N: Key + Copy>(
   } by {
     path = walk.nodes
     names = path.map(number => if number < nodes.size { nodes[number] } else { from })
-    prove every step in 1..path.size { path[step] < nodes.size } by {
-      prove pairs.has((path[step - 1], path[step]))
-    }
-
+    path_is_known(nodes, numbers, edges, pairs, path)
     path_carries_over(nodes, numbers, edges, pairs, path, names)
     reach.path_reaches(edges, names, from, to)
   }

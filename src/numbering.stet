@@ -54,11 +54,6 @@ pub fn numbered<N: Key + Copy + Owned>(
   edges.map(((from, to)) => (numbers[from], numbers[to]))
 }
 
-// Turns a path of numbers back into the caller's nodes.
-pub fn named<N: Copy + Owned>(nodes: [N], path: [Size]) -> List<N> {
-  path.map(number => nodes[number])
-}
-
 // Returns those of `edges` that `links` has, in their order.
 pub fn edges_among<N: Key + Copy + Owned>(
   numbers: Map<N, Size>,

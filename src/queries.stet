@@ -32,7 +32,7 @@ pub fn shortest_paths(links: [List<Size>], pairs: [(Size, Size)]) -> List<List<S
       pair.0 >= source or is_path(edges_of(links), paths[at], pair.0, pair.1)
     }
 
-    search.restart(links[source], group.map(at => pairs[at].1))
+    search.restart(links[source], goals_of(pairs, group))
     for done, at in group {
       invariant search.is_search_of(links) and paths.size == pairs.size
       invariant every member in group { search.can_find(pairs[member].1) }
@@ -64,7 +64,7 @@ pub fn find_unreachable(links: [List<Size>], pairs: [(Size, Size)]) -> Size? {
     invariant is_ranked(links, search.ranks)
     invariant every pair in pairs { pair.0 >= source or reaches(edges_of(links), pair.0, pair.1) }
 
-    search.restart(links[source], group.map(at => pairs[at].1))
+    search.restart(links[source], goals_of(pairs, group))
     for done, at in group {
       invariant search.is_search_of(links) and search.starts == links[source]
       invariant every member in group { search.can_find(pairs[member].1) }
@@ -92,6 +92,7 @@ fn find_path(edit search: Search, links: [List<Size>], source: Size, goal: Size)
 
 // Returns, for each node, the positions of the pairs that start there.
 fn group_by_source(node_count: Size, pairs: [(Size, Size)]) -> List<List<Size>> {
+  proved require every pair in pairs { pair.0 < node_count }
   claim result.size == node_count
   claim every from, group in result {
     every at in group { at < pairs.size and pairs[at].0 == from }
@@ -102,4 +103,10 @@ fn group_by_source(node_count: Size, pairs: [(Size, Size)]) -> List<List<Size>> 
   var groups = List.filled(node_count, List<Size>())
   for at, (from, _) in pairs { groups[from].push(at) }
   groups
+}
+
+fn goals_of(pairs: [(Size, Size)], group: [Size]) -> List<Size> {
+  proved require every at in group { at < pairs.size }
+
+  group.map(at => pairs[at].1)
 }

@@ -91,7 +91,9 @@ pub fn Search.find(edit self, links: [List<Size>], goal: Size) -> Bool {
 
   while @positions[goal] is none and @expanded < @visits.size {
     invariant @is_search_of(links) and @has_settings_of(old self)
+    decreases @ranks.size - @expanded
 
+    proof pigeonhole_in_range(@visits, visit => visit.node, 0, @ranks.size)
     @expand(links)
   }
 
