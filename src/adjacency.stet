@@ -87,7 +87,6 @@ pub proof fn reaches_by_targets(links: [List<Size>], source: Size, goal: Size) {
   prove every edge in edges {
     if edge.0 == source or covers(links, targets, edge.0) { covers(links, targets, edge.1) }
   } by {
-    prove has_link(links, edge.0, edge.1)
     if edge.0 != source { covers_next(links, targets, edge.0, edge.1) }
   }
 

@@ -1,5 +1,8 @@
 // Ties the caller's edges to their numbered copy, so that what's proved of one holds for the other.
 // Nothing here is compiled.
+//
+// An importer's prover repeats these proofs for its own type of node, so they spell out more steps
+// than the types here need.
 
 import ./reach { Walk, implies, is_needed, is_path, is_subset, reaches, without }
 

@@ -1,4 +1,7 @@
 // Translates the caller's nodes into numbers, so that a search indexes lists and hashes nothing.
+//
+// An importer's prover repeats these proofs for its own type of node, so they spell out more steps
+// than the types here need.
 
 import ./adjacency { edges_of, has_link }
 import ./mirror { are_known, is_numbering, mirrors }

@@ -27,15 +27,8 @@ pub fn shortest_paths(links: [List<Size>], pairs: [(Size, Size)]) -> List<List<S
 
   var search = Search.new(ranking.ranks_of(links)), paths = List.filled(pairs.size, List<Size>())
   for source, group in group_by_source(links.size, pairs) {
-    invariant is_ranked(links, search.ranks) and paths.size == pairs.size
-    invariant every at, pair in pairs {
-      pair.0 >= source or is_path(edges_of(links), paths[at], pair.0, pair.1)
-    }
-
     search.restart(links[source], goals_of(pairs, group))
     for done, at in group {
-      invariant search.is_search_of(links) and paths.size == pairs.size
-      invariant every member in group { search.can_find(pairs[member].1) }
       invariant every other, pair in pairs {
         if pair.0 < source or group[..done].has(other) {
           is_path(edges_of(links), paths[other], pair.0, pair.1)
@@ -61,13 +54,10 @@ pub fn find_unreachable(links: [List<Size>], pairs: [(Size, Size)]) -> Size? {
 
   var search = Search.new(ranking.ranks_of(links))
   for source, group in group_by_source(links.size, pairs) {
-    invariant is_ranked(links, search.ranks)
     invariant every pair in pairs { pair.0 >= source or reaches(edges_of(links), pair.0, pair.1) }
 
     search.restart(links[source], goals_of(pairs, group))
     for done, at in group {
-      invariant search.is_search_of(links) and search.starts == links[source]
-      invariant every member in group { search.can_find(pairs[member].1) }
       invariant every member in group[..done] { reaches(edges_of(links), source, pairs[member].1) }
 
       proof adjacency.reaches_by_targets(links, source, pairs[at].1)

@@ -16,10 +16,6 @@ pub fn ranks_of(links: [List<Size>]) -> List<u32> {
 
   // The library promises this order but doesn't prove it, and our proofs rest on it.
   for from, targets in links {
-    invariant every node in 0..from {
-      every to in links[node] { to < links.size and ranks[to] <= ranks[node] }
-    }
-
     if not targets.all(to => to < links.size and ranks[to] <= ranks[from]) {
       panic("a component's number is at least that of any that it reaches")
     }

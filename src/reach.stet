@@ -1,5 +1,8 @@
 // What it means for one node to reach another, and the lemmas that follow. The claims are written
 // in these terms. Nothing here is compiled.
+//
+// An importer's prover repeats these proofs for its own type of node, so they spell out more steps
+// than the types here need.
 
 // Whether `path` leads from `from` to `to`, along one or more of `edges`.
 pub spec fn is_path<N: Equal + Copy>(edges: [(N, N)], path: [N], from: N, to: N) -> Bool {

@@ -46,14 +46,7 @@ pub fn Search.restart(edit self, starts: [Size], goals: [Size]) {
   claim @ranks == old @ranks and @starts == starts and @is_fresh()
   claim every goal in goals { @can_find(goal) }
 
-  for at, visit in @visits {
-    invariant every node, position in @positions {
-      position is none
-        or (position == (old @positions)[node] and position is some(later) and later >= at)
-    }
-
-    @positions[visit.node] = none
-  }
+  for visit in @visits { @positions[visit.node] = none }
 
   @visits.clear()
   @expanded = 0
@@ -65,13 +58,7 @@ pub fn Search.restart(edit self, starts: [Size], goals: [Size]) {
   }
 
   @starts = proof_only([])
-  spec floor = @floor
-  for at, start in starts {
-    invariant @ranks == old @ranks and @floor == floor
-    invariant @starts == starts[..at] and @is_fresh()
-
-    @add_start(start)
-  }
+  for start in starts { @add_start(start) }
 }
 
 pub fn Search.add_start(edit self, node: Size) {
@@ -137,9 +124,6 @@ fn Search.expand(edit self, links: [List<Size>]) {
   node = @visits[@expanded].node
   for at, next in links[node] {
     invariant @is_search_of(links) and @has_settings_of(old self)
-    invariant @expanded == old @expanded
-      and @expanded < @visits.size
-      and @visits[@expanded].node == node
     invariant every earlier in links[node][..at] { @has_met(earlier) }
 
     @visit(next, @expanded)

@@ -85,11 +85,10 @@ fn sift(edit search: Search, links: [List<Size>], pinned: [Size], targets: [Size
   var chosen = List<Size>()
   search.restart(pinned, targets)
   for at, target in targets {
-    invariant search.is_search_of(links) and search.ranks == old search.ranks
     invariant search.starts == pinned + chosen
-    invariant every goal in targets { search.can_find(goal) }
+
+    // The targets so far are covered, and none was chosen that was covered already.
     invariant is_sifted(links, pinned, targets[..at], chosen)
-    invariant if none_leads_back(links, targets) { none_leads_back(links, chosen) }
 
     if search.find(links, target) { continue }
     search.add_start(target)

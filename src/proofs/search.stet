@@ -18,12 +18,6 @@ proof fn missed_is_not_covered(search: Search, links: [List<Size>], goal: Size) 
     not search.has_met(goal)
   claim not covers(links, search.starts, goal)
 
-  prove every edge in edges_of(links) {
-    if search.has_met(edge.0) { search.has_met(edge.1) }
-  } by {
-    prove has_link(links, edge.0, edge.1)
-  }
-
   prove every start in search.starts { not reach.reaches(edges_of(links), start, goal) } by {
     reach.stays_inside(edges_of(links), node => search.has_met(node), start, goal)
   }

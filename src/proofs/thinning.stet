@@ -74,18 +74,13 @@ proof fn lone_targets_are_needed(
   prove every edge in edges_of(kept) {
     if edge.0 == node and not edges_of(pins).has(edge) { is_needed(edges_of(kept), edge) }
   } by {
-    prove has_link(kept, node, edge.1)
     others = kept[node].filter(target => target != edge.1)
     rest = reach.without(edges_of(kept), edge)
     prove every step in rest {
       if step.0 == node or covers(cut, others, step.0) { covers(cut, others, step.1) }
     } by {
       prove has_link(kept, step.0, step.1) and step != edge
-      if step.0 == node {
-        prove others.has(step.1)
-      } else {
-        adjacency.covers_next(cut, others, step.0, step.1)
-      }
+      if step.0 != node { adjacency.covers_next(cut, others, step.0, step.1) }
     }
 
     reach.stays_inside(rest, other => covers(cut, others, other), node, edge.1)
