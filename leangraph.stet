@@ -142,6 +142,15 @@ pub fn Graph.thinned(self, pinned: [(N, N)] = []) -> Graph<N> fails UnknownPin<N
     edges,
     edges_of(links),
   )
+
+  // A pin or a needed edge is one in the numbered graph too.
+  prove every edge in edges { pinned.has(edge) or is_needed(edges, edge) } by {
+    pair = mirror.pair_of(@numbers, edge)
+    prove edges_of(links).has(pair)
+    prove edges_of(pins).has(pair) or is_needed(edges_of(links), pair)
+    mirror.edge_carries_over(@nodes, @numbers, pinned, edges_of(pins), edge)
+  }
+
   Graph { ..self, edges, links }
 }
 

@@ -45,6 +45,22 @@ pub spec fn is_named<N: Key + Copy>(nodes: [N], path: [Size], names: [N]) -> Boo
     and every at, number in path { number < nodes.size and names[at] == nodes[number] }
 }
 
+pub proof fn edge_carries_over<N: Key + Copy>(
+  nodes: [N],
+  numbers: Map<N, Size>,
+  edges: [(N, N)],
+  pairs: [(Size, Size)],
+  edge: (N, N),
+) {
+  require is_numbering(nodes, numbers), mirrors(numbers, edges, pairs)
+  require numbers.has(edge.0), numbers.has(edge.1)
+  claim edges.has(edge) == pairs.has(pair_of(numbers, edge))
+
+  prove every other in edges {
+    (pair_of(numbers, other) == pair_of(numbers, edge)) == (other == edge)
+  }
+}
+
 pub proof fn path_is_known<N: Key + Copy>(
   nodes: [N],
   numbers: Map<N, Size>,
