@@ -35,8 +35,9 @@ pub fn shortest_paths(links: [List<Size>], pairs: [(Size, Size)]) -> List<List<S
         }
       }
 
-      paths[at] =
-        find_path(edit search, links, source, pairs[at].1) else panic("every pair has a path")
+      path = find_path(edit search, links, source, pairs[at].1)
+      prove path is not none  // This shows that the panic can't happen.
+      paths[at] = path else panic("every pair has a path")
     }
   }
 

@@ -97,6 +97,7 @@ pub fn Search.find(edit self, links: [List<Size>], goal: Size) -> Bool {
 pub fn Search.trail(self, goal: Size) -> List<Size> {
   proved require @has_found(goal)
   claim @is_trail(result) and result[result.size - 1] == goal
+  claim never panics
 
   var at = @positions[goal] else panic("the goal has been found")
   var trail: List<Size> = [goal]
