@@ -1,2 +1,75 @@
 # leangraph
-A Stet package that removes the redundant edges of a directed graph. SPEC.md describes it.
+A Stet package that finds the transitive reduction of a directed graph. It drops an edge from A to C when A already leads to C some other way, and gives you that way. You can pin edges that must stay, and the graph may have loops.
+
+Add it to your program with `stet add PATH/TO/THIS/FOLDER local/leangraph`, and then:
+
+```stet
+import local/leangraph { Graph }
+
+fn main() {
+  chart = Graph<Text>.new(["A", "B", "C"], [("A", "B"), ("B", "C"), ("A", "C")])
+  reduction = chart.reduce()
+  for (from, to) in reduction.graph.edges { Console.print("keep {from} -> {to}") }
+  for dropped in reduction.dropped {
+    (from, to) = dropped.edge
+    Console.print("drop {from} -> {to}, since {dropped.path.join(" -> ")}")
+  }
+
+  Console.print("same relations: {reduction.graph.is_equivalent_to(chart)}")
+  Console.print("dropped with a pin: {chart.reduce(pinned: [("A", "C")]).dropped.size}")
+}
+```
+```text
+keep A -> B
+keep B -> C
+drop A -> C, since A -> B -> C
+same relations: true
+dropped with a pin: 0
+```
+
+demo/main.stet is a longer example, with a loop. Run it with `stet run demo/main.stet`.
+
+## Calls
+A node can be anything that a Map can keep as its key, such as a Text, a number or your own record. An edge is a `(from, to)` pair.
+
+| Call | What it returns |
+|-|-|
+| `Graph.new(nodes, edges)` | A graph, whose `nodes` and `edges` you can read. Repeats count once. It fails with `UnknownNode` if an edge names a node that isn't listed. |
+| `graph.reduce(pinned: [])` | The leaner `graph`, and a list of what was `dropped`. Each entry has the `edge`, and a shortest `path` of kept edges that replaces it. Edges stay in the order that you gave. It fails with `UnknownPin` if a pin isn't one of the edges. |
+| `graph.thinned(pinned: [])` | The same leaner graph, without the paths. |
+| `graph.path(from, to)` | A shortest path, or none. |
+| `graph.is_equivalent_to(other)` | Whether the same nodes reach the same nodes in both. |
+| `graph.difference_from(other)` | None if they're equivalent. Otherwise one relation that just one of them implies, as `:only_here(from, to)` or `:only_in_other(from, to)`. |
+
+## Loops
+- A loop is thinned using only its own edges. None of those left can be spared, but another choice might have left fewer, and finding the fewest is NP-hard. A graph without loops has just one answer.
+- A path has at least one edge, so a node reaches itself only if it's on a loop. An edge from A to A stays, unless a longer loop passes through A.
+
+## Large graphs
+At worst, the time to reduce or compare grows with nodes × edges, and one huge tangle of loops comes close to that. These are times to build and reduce a graph, on one core:
+
+| Graph | Nodes | Edges | Time |
+|-|-:|-:|-:|
+| A chain with shortcuts | 1,000,000 | 5,000,000 | 1.6 s |
+| Every node points to every later one | 1,000 | 500,000 | 1.6 s |
+| Random, without loops | 100,000 | 500,000 | 5.6 s |
+| Random, with loops | 5,000 | 25,000 | 0.7 s |
+| Random, with loops | 30,000 | 150,000 | 38 s |
+
+The paths together can be far larger than the input, and those in the second row take over 2 GB to build. If that's too much, call `thinned`, and ask its result for just the paths that you need.
+
+## What's proved
+These hold for every graph, with or without loops. The claims are in leangraph.stet, and src/reach.stet defines their terms.
+- One node reaches another afterward exactly when it did before, and no node is lost.
+- Every kept edge comes from the input, and every pinned edge is kept.
+- No unpinned edge that's kept can be removed without losing some reachability.
+- Every edge is either kept or listed as dropped. Each dropped edge's path leads from its start to its end, along kept edges only.
+- `is_equivalent_to` and `difference_from` give true answers, and `path` returns a real path exactly when there is one.
+- A new graph has just the nodes and edges that it was given. A call fails exactly when there's an unknown node or pin, as the table says.
+- The package's own loops end, and its indexes stay in range.
+
+The proofs are checked for nodes that are Ints, Texts, a variant and a record (proved.stet), and they assume the claims of Stet's libraries.
+
+**Checked on every call:** reducing and comparing skip work by an order of the nodes that Stet's `graph` library gives. That order isn't proved, so it's checked, and a wrong one would cause a panic.
+
+**Only tested:** that paths are shortest, that `thinned` and `reduce` agree, that lists keep their order and have no repeats, and what a failure names. The tests compare the package with a plain model, on random graphs and on every graph of three nodes with every choice of pins. test/large.stet runs large graphs.
