@@ -15,4 +15,4 @@
 - Where a loop leaves a choice of edges to keep, the choice depends on the order of the nodes and edges. The same input always gives the same answer.
 - A pinned edge counts as a way through, so it can make an unpinned edge redundant.
 - `path` returns none for a node that the graph doesn't have.
-- If several edges or pins are unknown, the failure names the first.
+- If several edges or pins are unknown, the failure names the first. If both ends of that edge are unknown, `UnknownNode` names its start.

@@ -66,6 +66,12 @@ pub fn Graph.new(nodes: [N], edges: [(N, N)]) -> Graph<N> fails UnknownNode<N> {
     every edge: (N, N) { result.edges.has(edge) == edges.has(edge) }
   }
 
+  // A failure names the first edge that has an unknown end, and the first such end.
+  claim if fails unknown {
+    edges.first_where(edge => not nodes.has(edge.0) or not nodes.has(edge.1)) == unknown.edge
+      and unknown.node == if nodes.has(unknown.edge.0) { unknown.edge.1 } else { unknown.edge.0 }
+  }
+
   (unique_nodes, numbers) = numbering.number_nodes(nodes)
   for edge in edges {
     if not numbers.has(edge.0) { fail UnknownNode { node: edge.0, edge } }
@@ -93,6 +99,10 @@ pub fn Graph.path(self, from: N, to: N) -> List<N>? {
 // Removes the redundant edges, apart from those that are `pinned`, and gives a path for each.
 pub fn Graph.reduce(self, pinned: [(N, N)] = []) -> Reduction<N> fails UnknownPin<N> {
   claim succeeds == is_subset(pinned, @edges)
+  claim if fails unknown {
+    pinned.first_where(pin => not @edges.has(pin)) == unknown.edge
+  }
+
   claim if succeeds { result.graph.is_reduction_of(self, pinned) }
 
   // No edge goes missing without an explanation.
@@ -122,6 +132,10 @@ pub fn Graph.reduce(self, pinned: [(N, N)] = []) -> Reduction<N> fails UnknownPi
 // can be far larger than the input.
 pub fn Graph.thinned(self, pinned: [(N, N)] = []) -> Graph<N> fails UnknownPin<N> {
   claim succeeds == is_subset(pinned, @edges)
+  claim if fails unknown {
+    pinned.first_where(pin => not @edges.has(pin)) == unknown.edge
+  }
+
   claim if succeeds { result.is_reduction_of(self, pinned) }
 
   all_edges = Set.of(@edges)

@@ -20,6 +20,17 @@ test "a pin has to be one of the edges" {
   expect "{UnknownPin { edge: (0, 2) }}" == "the pinned edge from 0 to 2 isn't in the graph"
 }
 
+test "of several unknown pins, the failure names the first" {
+  graph = Graph<Int>.new([0, 1, 2], [(0, 1), (1, 2)])
+
+  // One joins two of the nodes, one runs against an edge, and one has an unknown node.
+  unknown = [(0, 2), (1, 0), (9, 1)]
+  first = each(unknown)
+  pinned = [(1, 2), first] + unknown.filter(pin => pin != first) + [(0, 1)]
+  expect graph.reduce(pinned) fails UnknownPin { edge } and edge == first
+  expect graph.thinned(pinned) fails UnknownPin { edge } and edge == first
+}
+
 test "of two ways into a loop, just one stays, and a pin decides which" {
   edges = [(0, 1), (0, 2), (1, 2), (2, 1)]
   expect kept(edges) == [(0, 1), (1, 2), (2, 1)]
