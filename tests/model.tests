@@ -1,5 +1,7 @@
 // A slow, plain account of reachability, which shares no code with the package.
 
+import random
+
 // With so few nodes, random edges often form loops and shortcuts.
 pub type Node = Int where 0 <= it < 7
 
@@ -7,6 +9,29 @@ pub fn numbers_below(count: Size) -> List<Int> { List.filled_by(count, number =>
 
 pub fn plain_edges(edges: [(Node, Node)]) -> List<(Int, Int)> {
   edges.map(((from, to)) => (Int(from), Int(to)))
+}
+
+// Enough nodes for long paths, and for rival ones that differ by a single edge.
+pub type NodeCount = Int where 8 <= it <= 40
+
+pub data Sample { nodes: List<Int>, edges: List<(Int, Int)>, pinned: List<(Int, Int)> }
+
+// A random graph whose edges span just a few places, which keeps its paths long. The seed also
+// decides how many edges point backward and how many are pinned. The nodes are listed in any order.
+pub fn sample(node_count: NodeCount, seed: u32) -> Sample {
+  var rng = random.new(seed), nodes = numbers_below(node_count)
+  rng.shuffle(edit nodes)
+  backward_percent = rng.below(3) * 20
+  pinned_percent = rng.below(3) * 30
+  edges = List.filled_by(3 * node_count, _ => {
+    from = rng.below(node_count)
+    span = rng.below(5)
+    to = if rng.below(100) < backward_percent { from - span } else { from + span }
+    (from, to.clamp(0, node_count - 1))
+  })
+
+  pinned = edges.filter(_ => rng.below(100) < pinned_percent)
+  Sample { nodes, edges, pinned }
 }
 
 // For each pair that a path joins, the fewest edges in such a path.

@@ -1,5 +1,5 @@
 import leangraph { Graph }
-import ./model { Node }
+import ./model { Node, NodeCount }
 
 test "a path is a shortest one, and follows the arrows" {
   graph = Graph<Text>.new(["a", "b", "c", "d"], [("a", "b"), ("b", "c"), ("c", "d"), ("b", "d")])
@@ -15,9 +15,8 @@ test "a node reaches itself only around a loop" {
   expect graph.path(3, 3) is none
 }
 
-test "paths agree with the model" (drawn: List<(Node, Node)>) {
-  edges = model.plain_edges(drawn)
-  graph = Graph<Int>.new(model.numbers_below(7), edges)
+fn expect_shortest_paths(nodes: [Int], edges: [(Int, Int)]) {
+  graph = Graph<Int>.new(nodes, edges)
   distances = model.distances(edges)
   for from in graph.nodes {
     for to in graph.nodes {
@@ -29,4 +28,13 @@ test "paths agree with the model" (drawn: List<(Node, Node)>) {
       }
     }
   }
+}
+
+test "paths agree with the model" (drawn: List<(Node, Node)>) {
+  expect_shortest_paths(model.numbers_below(7), model.plain_edges(drawn))
+}
+
+test "long paths agree with the model" (node_count: NodeCount, seed: u32) {
+  sample = model.sample(node_count, seed)
+  expect_shortest_paths(sample.nodes, sample.edges)
 }

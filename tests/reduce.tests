@@ -1,5 +1,5 @@
 import leangraph { Dropped, Graph, UnknownPin }
-import ./model { Node }
+import ./model { Node, NodeCount }
 
 fn kept(edges: [(Int, Int)], pinned: [(Int, Int)] = []) -> List<(Int, Int)> {
   Graph<Int>.new(model.numbers_below(7), edges).reduce(pinned).graph.edges
@@ -58,8 +58,17 @@ test "a replacement path doesn't use another dropped edge" {
   ]
 }
 
-fn expect_rules(node_count: Size, edges: [(Int, Int)], pinned: [(Int, Int)]) {
-  graph = Graph<Int>.new(model.numbers_below(node_count), edges)
+test "a replacement path takes the shorter of two long ways, whichever is listed first" {
+  long_way = List.filled_by(20, at => (at, at + 1))
+  short_way = [(0, 21)] + List.filled_by(17, at => (at + 21, at + 22)) + [(38, 20)]
+  ways = each(long_way + short_way, short_way + long_way)
+  reduction = Graph<Int>.new(model.numbers_below(39), [(0, 20)] + ways).reduce()
+  path = [0] + List.filled_by(18, at => at + 21) + [20]
+  expect reduction.dropped == [Dropped<Int> { edge: (0, 20), path }]
+}
+
+fn expect_rules(nodes: [Int], edges: [(Int, Int)], pinned: [(Int, Int)]) {
+  graph = Graph<Int>.new(nodes, edges)
   reduction = graph.reduce(pinned)
   lean = reduction.graph
   relations = model.relations(edges)
@@ -82,11 +91,16 @@ fn expect_rules(node_count: Size, edges: [(Int, Int)], pinned: [(Int, Int)]) {
   }
 }
 
-test "the rules hold for an empty graph" { expect_rules(0, [], []) }
+test "the rules hold for an empty graph" { expect_rules([], [], []) }
 
 test "the rules hold for random graphs" (free: List<(Node, Node)>, pinned: List<(Node, Node)>) {
-  expect_rules(7, model.plain_edges(free), [])
-  expect_rules(7, model.plain_edges(free + pinned), model.plain_edges(pinned))
+  expect_rules(model.numbers_below(7), model.plain_edges(free), [])
+  expect_rules(model.numbers_below(7), model.plain_edges(free + pinned), model.plain_edges(pinned))
+}
+
+test "the rules hold for graphs with long paths" (node_count: NodeCount, seed: u32) {
+  sample = model.sample(node_count, seed)
+  expect_rules(sample.nodes, sample.edges, sample.pinned)
 }
 
 test "the rules hold for every graph of three nodes, with every choice of pins" {
@@ -99,6 +113,6 @@ test "the rules hold for every graph of three nodes, with every choice of pins" 
       if digit == 2 { pinned.push((place / 3, place % 3)) }
     }
 
-    expect_rules(3, edges, pinned)
+    expect_rules([0, 1, 2], edges, pinned)
   }
 }
