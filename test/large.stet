@@ -2,22 +2,24 @@
 
 import leangraph { Graph }
 import random
+import ./support/judge { Sample }
+import ./support/plain { Edge, PlainGraph }
 
-data WrongAnswer { shape: Text }
+type WrongAnswer = nodes | thinned | missing_path(Edge) | comparison
 
 // Each node points to the next `reach` nodes.
-fn chain(node_count: Size, reach: Size) -> List<(Int, Int)> {
-  var edges = List<(Int, Int)>()
+fn chain(node_count: Size, reach: Size) -> Sample {
+  var edges = List<Edge>()
   for from in 0..node_count {
     for to in from + 1..min(from + 1 + reach, node_count) { edges.push((from, to)) }
   }
 
-  edges
+  Sample { node_count, edges, needed: edges.filter(((from, to)) => to == from + 1) }
 }
 
 // Each cell points right, down and diagonally.
-fn grid(side: Size) -> List<(Int, Int)> {
-  var edges = List<(Int, Int)>()
+fn grid(side: Size) -> Sample {
+  var edges = List<Edge>()
   for cell in 0..side * side {
     has_right = cell % side < side - 1
     has_below = cell / side < side - 1
@@ -26,42 +28,93 @@ fn grid(side: Size) -> List<(Int, Int)> {
     if has_below { edges.push((cell, cell + side)) }
   }
 
-  edges
+  needed = edges.filter(((from, to)) => to != from + side + 1)
+  Sample { node_count: side * side, edges, needed }
 }
 
-fn star(node_count: Size) -> List<(Int, Int)> { List.filled_by(node_count - 1, at => (0, at + 1)) }
+fn star(node_count: Size) -> Sample {
+  edges = List.filled_by(node_count - 1, at => (0, at + 1))
+  Sample { node_count, edges, needed: edges }
+}
 
-fn tangle(node_count: Size, edge_count: Size) -> List<(Int, Int)> {
+fn ring(node_count: Size) -> Sample {
+  edges = List.filled_by(node_count, at => (at, (at + 1) % node_count))
+  Sample { node_count, edges, needed: edges }
+}
+
+fn tangle(node_count: Size, edge_count: Size) -> Sample {
   var rng = random.new(1)
-  List.filled_by(edge_count, _ => (rng.below(node_count), rng.below(node_count)))
+  edges = List.filled_by(edge_count, _ => (rng.below(node_count), rng.below(node_count)))
+  Sample { node_count, edges }
 }
 
-fn without_loops(edges: [(Int, Int)]) -> List<(Int, Int)> {
-  edges.filter(((a, b)) => a != b).map(((a, b)) => (min(a, b), max(a, b)))
+fn without_loops(sample: Sample) -> Sample {
+  edges = sample.edges.filter(((a, b)) => a != b).map(((a, b)) => (min(a, b), max(a, b)))
+  Sample { ..sample, edges }
 }
 
-// `needed` is how many edges should be kept, where the shape settles that.
-fn run(shape: Str, node_count: Size, edges: [(Int, Int)], needed: Int? = none) {
+// Pins about one edge in twenty.
+fn with_pins(sample: Sample) -> Sample {
+  var rng = random.new(2)
+  Sample { ..sample, pinned: sample.edges.filter(_ => rng.below(20) == 0) }
+}
+
+fn run(shape: Str, sample: Sample) {
+  nodes = List.filled_by(sample.node_count, node => node)
   start = Clock.monotonic()
-  graph = Graph<Int>.new(List.filled_by(node_count, node => node), edges)
-  reduction = graph.reduce()
+  graph = Graph<Int>.new(nodes, sample.edges)
+  reduction = graph.reduce(sample.pinned)
   elapsed = Clock.monotonic() - start
 
-  kept = reduction.graph.edges.size
+  lean = reduction.graph
   Console.print(
-    "{shape}: {node_count} nodes, kept {kept} of {graph.edges.size} edges in {elapsed.ms()} ms"
+    "{shape}: {nodes.size} nodes, {sample.pinned.size} pins, "
+      + "kept {lean.edges.size} of {graph.edges.size} edges in {elapsed.ms()} ms"
   )
-  is_right = (needed is none or needed == kept)
-    and kept + reduction.dropped.size == graph.edges.size
-    and graph.is_equivalent_to(reduction.graph)
-  if not is_right { fail WrongAnswer { shape } }
+  if lean.nodes != nodes { fail WrongAnswer.nodes }
+  judge.check_reduction(sample, lean.edges, reduction.dropped)
+  if graph.thinned(sample.pinned).edges != lean.edges { fail WrongAnswer.thinned }
+  check_paths(graph)
+  check_comparisons(graph, lean, sample.pinned)
+}
+
+// Asks for paths between random nodes, which are far longer than most that replace an edge.
+fn check_paths(graph: Graph<Int>) {
+  var rng = random.new(3), plain_graph = PlainGraph.new(graph.nodes.size, graph.edges)
+  edges = Set.of(graph.edges)
+  for _ in 0..20 {
+    ends = (rng.below(graph.nodes.size), rng.below(graph.nodes.size))
+    if graph.path(ends.0, ends.1) is some(path) {
+      judge.check_path(edit plain_graph, edges, ends, path)
+    } else if plain_graph.distance(ends.0, ends.1) is not none {
+      fail WrongAnswer.missing_path(ends)
+    }
+  }
+}
+
+// The judge has found that `lean` is equivalent to `graph`, and that it needs each unpinned edge.
+fn check_comparisons(graph: Graph<Int>, lean: Graph<Int>, pinned: [Edge]) {
+  if not graph.is_equivalent_to(lean) { fail WrongAnswer.comparison }
+
+  pins = Set.of(pinned)
+  removed = lean.edges.last_where(edge => not pins.has(edge)) else panic("few edges are pinned")
+  broken = Graph<Int>.new(lean.nodes, lean.edges.filter(edge => edge != removed))
+  if lean.difference_from(broken) != :only_here(removed.0, removed.1) {
+    fail WrongAnswer.comparison
+  }
 }
 
 fn main() {
-  run("star", 200_000, star(200_000), needed: 199_999)
-  run("total order", 500, chain(500, 500), needed: 499)
-  run("random, no loops", 20_000, without_loops(tangle(20_000, 100_000)))
-  run("random, with loops", 5_000, tangle(5_000, 25_000))
-  run("grid", 90_000, grid(300), needed: 2 * 300 * 299)
-  run("chain", 200_000, chain(200_000, 5), needed: 199_999)
+  run("star", star(200_000))
+  run("ring", ring(200_000))
+  for (shape, sample) in [
+    ("total order", chain(500, 500)),
+    ("random, no loops", without_loops(tangle(20_000, 100_000))),
+    ("random, with loops", tangle(5_000, 25_000)),
+    ("grid", grid(300)),
+    ("chain", chain(200_000, 5)),
+  ] {
+    run(shape, sample)
+    run(shape, with_pins(sample))
+  }
 }

@@ -1,0 +1,58 @@
+// Judges the answers for a large graph by the rules in NOTES.md, without asking the package whether
+// they're right.
+
+import leangraph { Dropped }
+import ./plain { Edge, PlainGraph }
+
+pub data Sample {
+  node_count: Size,
+  edges: List<Edge>,
+  pinned: List<Edge> = [],
+  // The edges that are needed, if the shape settles that. Otherwise each kept edge is tried by a
+  // search, which takes too long on the largest graphs.
+  needed: List<Edge>? = none,
+}
+
+pub type Fault =
+  | wrong_kept_list
+  | wrong_dropped_list
+  | lost_pin(Edge)
+  | spare_edge(Edge)
+  | not_a_path(Edge)
+  | not_shortest(Edge)
+
+// Reachability is unchanged if the kept edges come from the input, and each of the others has a
+// path.
+pub fn check_reduction(sample: Sample, kept: [Edge], dropped: [Dropped<Int>]) fails Fault {
+  given = Set.of(sample.edges).keys()
+  is_kept = Set.of(kept)
+  if kept != given.filter(edge => is_kept.has(edge)) { fail :wrong_kept_list }
+  if dropped.map(entry => entry.edge) != given.filter(edge => not is_kept.has(edge)) {
+    fail :wrong_dropped_list
+  }
+
+  for pin in sample.pinned {
+    if not is_kept.has(pin) { fail :lost_pin(pin) }
+  }
+
+  var lean = PlainGraph.new(sample.node_count, kept)
+  for Dropped { edge, path } in dropped { check_path(edit lean, is_kept, edge, path) }
+
+  excused = Set.of(sample.pinned + (sample.needed else []))
+  for edge in kept {
+    if excused.has(edge) { continue }
+    if sample.needed is not none or lean.distance(edge.0, edge.1, avoided: edge) is not none {
+      fail :spare_edge(edge)
+    }
+  }
+}
+
+// Checks that `path` is a shortest one between `ends`, in `graph`, whose edges are `edges`.
+pub fn check_path(edit graph: PlainGraph, edges: Set<Edge>, ends: Edge, path: [Int]) fails Fault {
+  if path.first() != ends.0 or path.last() != ends.1 { fail :not_a_path(ends) }
+  for step in 1..path.size {
+    if not edges.has((path[step - 1], path[step])) { fail :not_a_path(ends) }
+  }
+
+  if graph.distance(ends.0, ends.1) != path.size - 1 { fail :not_shortest(ends) }
+}
