@@ -10,6 +10,7 @@ must only panic explicitly
 import ./src/adjacency { edges_of }
 import ./src/mirror
 import ./src/numbering
+import ./src/ordering { has_no_repeats, keeps_order, without_repeats }
 import ./src/queries
 import ./src/reach { is_needed, is_path, is_subset, reaches, same_reachability }
 import ./src/thinning
@@ -24,6 +25,7 @@ pub type Graph<N: Key + Copy + Owned> {
   // The same edges, by those numbers: `links[from]` lists the nodes that `from` points to.
   links: List<List<Size>>,
 }
+  claim has_no_repeats(@nodes) and has_no_repeats(@edges)
   claim mirror.is_numbering(@nodes, @numbers) and @links.size == @nodes.size
   claim mirror.mirrors(@numbers, @edges, edges_of(@links))
 
@@ -66,6 +68,10 @@ pub fn Graph.new(nodes: [N], edges: [(N, N)]) -> Graph<N> fails UnknownNode<N> {
     every edge: (N, N) { result.edges.has(edge) == edges.has(edge) }
   }
 
+  claim if succeeds {
+    result.nodes == without_repeats(nodes) and result.edges == without_repeats(edges)
+  }
+
   // A failure names the first edge that has an unknown end, and the first such end.
   claim if fails unknown {
     edges.first_where(edge => not nodes.has(edge.0) or not nodes.has(edge.1)) == unknown.edge
@@ -78,7 +84,7 @@ pub fn Graph.new(nodes: [N], edges: [(N, N)]) -> Graph<N> fails UnknownNode<N> {
     if not numbers.has(edge.1) { fail UnknownNode { node: edge.1, edge } }
   }
 
-  unique_edges = Set.of(edges).into_list()
+  unique_edges = ordering.unique(edges)
   links = numbering.links_of(numbers, unique_edges)
   Graph { nodes: unique_nodes, edges: unique_edges, numbers, links }
 }
@@ -104,6 +110,13 @@ pub fn Graph.reduce(self, pinned: [(N, N)] = []) -> Reduction<N> fails UnknownPi
   }
 
   claim if succeeds { result.graph.is_reduction_of(self, pinned) }
+  claim if succeeds { identical(result.graph, @thinned(pinned)) }
+
+  // Each edge that isn't kept is listed once, in its order.
+  claim if succeeds {
+    listed = result.dropped.map(dropped => dropped.edge)
+    listed == @edges.filter(edge => not result.graph.edges.has(edge)) and has_no_repeats(listed)
+  }
 
   // No edge goes missing without an explanation.
   claim if succeeds {
@@ -249,6 +262,7 @@ pub spec fn Graph.is_reduction_of(self, original: Graph<N>, pinned: [(N, N)]) ->
   @nodes == original.nodes
     and same_reachability(@edges, original.edges)
     and is_subset(@edges, original.edges)
+    and keeps_order(@edges, original.edges)
     and is_subset(pinned, @edges)
     and every edge in @edges { pinned.has(edge) or is_needed(@edges, edge) }
 }

@@ -5,16 +5,16 @@
 
 import ./adjacency { edges_of, has_link }
 import ./mirror { are_known, is_numbering, mirrors }
-import ./reach { is_subset }
+import ./ordering { has_no_repeats, keeps_order, without_repeats }
 
 // Returns the nodes without repeats, and the position of each in that list.
 pub fn number_nodes<N: Key + Copy + Owned>(nodes: [N]) -> (List<N>, Map<N, Size>) {
-  claim is_numbering(result.0, result.1)
+  claim result.0 == without_repeats(nodes) and is_numbering(result.0, result.1)
   claim every node: N { result.1.has(node) == nodes.has(node) }
 
   var unique_nodes = List<N>(), numbers = Map<N, Size>()
   for at, node in nodes {
-    invariant is_numbering(unique_nodes, numbers)
+    invariant unique_nodes == without_repeats(nodes[..at]) and is_numbering(unique_nodes, numbers)
     invariant every other: N { numbers.has(other) == nodes[..at].has(other) }
 
     if numbers.has(node) { continue }
@@ -67,6 +67,9 @@ pub fn edges_among<N: Key + Copy + Owned>(
   claim every edge: (N, N) {
     result.has(edge) == (edges.has(edge) and edges_of(links).has(mirror.pair_of(numbers, edge)))
   }
+
+  claim keeps_order(result, edges)
+  claim if has_no_repeats(edges) { has_no_repeats(result) }
 
   targets = links.map(row => Set.of(row))
   edges.filter(((from, to)) => targets[numbers[from]].has(numbers[to]))

@@ -1,0 +1,33 @@
+// Removes the repeats from a list, and defines the terms for claims about a list's order.
+
+// `Set.of` keeps this order too, but its claims don't say so in terms that a proof here can use.
+pub fn unique<T: Key + Copy + Owned>(items: [T]) -> List<T> {
+  claim result == without_repeats(items)
+
+  var seen = Set<T>()
+  seen.reserve(items.size)
+  for at, item in items {
+    invariant seen.keys() == without_repeats(items[..at])
+
+    seen.add(item)
+  }
+
+  seen.into_list()
+}
+
+pub spec fn has_no_repeats<T: Equal + Copy>(items: [T]) -> Bool { items.all_distinct(item => item) }
+
+// Each of `items`, in the place where it first appears.
+pub spec fn without_repeats<T: Equal + Copy>(items: [T]) -> List<T> {
+  claim has_no_repeats(result)
+  claim every item: T { result.has(item) == items.has(item) }
+
+  last = items.last() else return []
+  earlier = without_repeats(items[..items.size - 1])
+  if earlier.has(last) { earlier } else { earlier + [last] }
+}
+
+// Whether `part` is what's left of `whole` when some items are taken out, and none is moved.
+pub spec fn keeps_order<T: Equal + Copy>(part: [T], whole: [T]) -> Bool {
+  part == whole.filter(item => part.has(item))
+}
