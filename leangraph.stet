@@ -12,7 +12,7 @@ import ./src/mirror
 import ./src/numbering
 import ./src/ordering { has_no_repeats, keeps_order, without_repeats }
 import ./src/queries
-import ./src/reach { is_needed, is_path, is_subset, reaches, same_reachability }
+import ./src/reach { is_needed, is_shortest_path, is_subset, reaches, same_reachability }
 import ./src/thinning
 
 // A directed graph, which may have loops. It lists each node and each edge once, in the order that
@@ -93,7 +93,7 @@ pub fn Graph.new(nodes: [N], edges: [(N, N)]) -> Graph<N> fails UnknownNode<N> {
 // at least one edge, so a node reaches itself only if it's on a loop.
 pub fn Graph.path(self, from: N, to: N) -> List<N>? {
   claim (result is not none) == reaches(@edges, from, to)
-  claim if result is some(path) { is_path(@edges, path, from, to) }
+  claim if result is some(path) { is_shortest_path(@edges, path, from, to) }
 
   proof mirror.reach_carries_over(@nodes, @numbers, @edges, edges_of(@links))
   source = try @numbers.get(from)
@@ -129,7 +129,7 @@ pub fn Graph.reduce(self, pinned: [(N, N)] = []) -> Reduction<N> fails UnknownPi
     every dropped in result.dropped {
       @edges.has(dropped.edge)
         and not result.graph.edges.has(dropped.edge)
-        and is_path(result.graph.edges, dropped.path, dropped.edge.0, dropped.edge.1)
+        and is_shortest_path(result.graph.edges, dropped.path, dropped.edge.0, dropped.edge.1)
     }
   }
 
@@ -228,7 +228,7 @@ fn Graph.replacements(self, edges: [(N, N)]) -> List<Dropped<N>> {
   proved require reach.implies(@edges, edges)
   claim result.size == edges.size
   claim every at, edge in edges {
-    result[at].edge == edge and is_path(@edges, result[at].path, edge.0, edge.1)
+    result[at].edge == edge and is_shortest_path(@edges, result[at].path, edge.0, edge.1)
   }
 
   proof mirror.reach_carries_over(@nodes, @numbers, @edges, edges_of(@links))
@@ -236,7 +236,7 @@ fn Graph.replacements(self, edges: [(N, N)]) -> List<Dropped<N>> {
   for at, path in queries.shortest_paths(@links, numbering.numbered(@numbers, edges)) {
     invariant dropped.size == at
     invariant every done, edge in edges[..at] {
-      dropped[done].edge == edge and is_path(@edges, dropped[done].path, edge.0, edge.1)
+      dropped[done].edge == edge and is_shortest_path(@edges, dropped[done].path, edge.0, edge.1)
     }
 
     dropped.push(Dropped { edge: edges[at], path: @named(path) })
@@ -247,13 +247,22 @@ fn Graph.replacements(self, edges: [(N, N)]) -> List<Dropped<N>> {
 
 // Turns a path of numbers back into the caller's nodes.
 fn Graph.named(self, path: [Size]) -> List<N> {
-  proved require path.size >= 2 and is_path(edges_of(@links), path, path[0], path[path.size - 1])
+  proved require path.size >= 2
+    and is_shortest_path(edges_of(@links), path, path[0], path[path.size - 1])
   claim mirror.is_named(@nodes, path, result)
-  claim is_path(@edges, result, result[0], result[result.size - 1])
+  claim is_shortest_path(@edges, result, result[0], result[result.size - 1])
 
   proof mirror.path_is_known(@nodes, @numbers, @edges, edges_of(@links), path)
   names = path.map(number => @nodes[number])
   proof mirror.path_carries_over(@nodes, @numbers, @edges, edges_of(@links), path, names)
+  proof mirror.shortness_carries_over(
+    @numbers,
+    @edges,
+    edges_of(@links),
+    names[0],
+    names[names.size - 1],
+    names.size,
+  )
   names
 }
 

@@ -4,7 +4,9 @@
 // An importer's prover repeats these proofs for its own type of node, so they spell out more steps
 // than the types here need.
 
-import ./reach { Walk, implies, is_needed, is_path, is_subset, reaches, without }
+import ./reach {
+  Walk, implies, is_needed, is_path, is_subset, no_path_is_shorter, reaches, without,
+}
 
 // Whether `numbers` gives each node's position in `nodes`, and nothing else.
 pub spec fn is_numbering<N: Key + Copy>(nodes: [N], numbers: Map<N, Size>) -> Bool {
@@ -128,15 +130,51 @@ proof fn numbers_reach<N: Key + Copy>(
       numbers.has(from) and numbers.has(to) and reaches(pairs, numbers[from], numbers[to])
     }
   } by {
-    names = walk.nodes
-    path = names.map(node => number_of(numbers, node))
-    prove edges.has((names[0], names[1]))
-      and edges.has((names[names.size - 2], names[names.size - 1]))
-    prove every step in 1..path.size { pairs.has((path[step - 1], path[step])) } by {
-      prove edges.has((names[step - 1], names[step]))
-    }
-
+    path = walk.nodes.map(node => number_of(numbers, node))
+    numbers_are_path(numbers, edges, pairs, walk.nodes, path, from, to)
     reach.path_reaches(pairs, path, numbers[from], numbers[to])
+  }
+}
+
+proof fn numbers_are_path<N: Key + Copy>(
+  numbers: Map<N, Size>,
+  edges: [(N, N)],
+  pairs: [(Size, Size)],
+  names: [N],
+  path: [Size],
+  from: N,
+  to: N,
+) {
+  require mirrors(numbers, edges, pairs), is_path(edges, names, from, to)
+  require path == names.map(node => number_of(numbers, node))
+  claim numbers.has(from) and numbers.has(to) and is_path(pairs, path, numbers[from], numbers[to])
+
+  prove edges.has((names[0], names[1]))
+    and edges.has((names[names.size - 2], names[names.size - 1]))
+  prove every step in 1..path.size { pairs.has((path[step - 1], path[step])) } by {
+    prove edges.has((names[step - 1], names[step]))
+  }
+}
+
+// A shorter path between two nodes would be a shorter one between their numbers too.
+pub proof fn shortness_carries_over<N: Key + Copy>(
+  numbers: Map<N, Size>,
+  edges: [(N, N)],
+  pairs: [(Size, Size)],
+  from: N,
+  to: N,
+  size: Int,
+) {
+  require mirrors(numbers, edges, pairs), numbers.has(from), numbers.has(to)
+  require no_path_is_shorter(pairs, numbers[from], numbers[to], size)
+  claim no_path_is_shorter(edges, from, to, size)
+
+  prove every walk: Walk<N> {
+    if is_path(edges, walk.nodes, from, to) { walk.nodes.size >= size }
+  } by {
+    path = walk.nodes.map(node => number_of(numbers, node))
+    numbers_are_path(numbers, edges, pairs, walk.nodes, path, from, to)
+    reach.walk_is_no_shorter(pairs, Walk { nodes: path }, numbers[from], numbers[to], size)
   }
 }
 

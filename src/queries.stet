@@ -2,15 +2,15 @@
 
 import ./adjacency { edges_of, is_ranked }
 import ./ranking
-import ./reach { is_path, reaches }
-import ./search { Search }
+import ./reach { is_shortest_path, reaches }
+import ./search { Search, found_by_fewest_links }
 
 // Returns a shortest path of at least one link, if there is one.
 pub fn shortest_path(links: [List<Size>], source: Size, goal: Size) -> List<Size>? {
   proved require source < links.size, goal < links.size
   proved require adjacency.is_closed(links)
   claim (result is not none) == reaches(edges_of(links), source, goal)
-  claim if result is some(path) { is_path(edges_of(links), path, source, goal) }
+  claim if result is some(path) { is_shortest_path(edges_of(links), path, source, goal) }
 
   // Real ranks would cost more than they save in a single search.
   var search = Search.new(List.filled(links.size, u32(0)))
@@ -23,7 +23,9 @@ pub fn shortest_paths(links: [List<Size>], pairs: [(Size, Size)]) -> List<List<S
   proved require every pair in pairs { pair.0 < links.size and pair.1 < links.size }
   proved require reach.implies(edges_of(links), pairs)
   claim result.size == pairs.size
-  claim every at, pair in pairs { is_path(edges_of(links), result[at], pair.0, pair.1) }
+  claim every at, pair in pairs {
+    is_shortest_path(edges_of(links), result[at], pair.0, pair.1)
+  }
 
   var search = Search.new(ranking.ranks_of(links)), paths = List.filled(pairs.size, List<Size>())
   for source, group in group_by_source(links.size, pairs) {
@@ -31,7 +33,7 @@ pub fn shortest_paths(links: [List<Size>], pairs: [(Size, Size)]) -> List<List<S
     for done, at in group {
       invariant every other, pair in pairs {
         if pair.0 < source or group[..done].has(other) {
-          is_path(edges_of(links), paths[other], pair.0, pair.1)
+          is_shortest_path(edges_of(links), paths[other], pair.0, pair.1)
         }
       }
 
@@ -71,14 +73,18 @@ pub fn find_unreachable(links: [List<Size>], pairs: [(Size, Size)]) -> Size? {
 
 // Carries on with a search that started from the nodes that `source` points to.
 fn find_path(edit search: Search, links: [List<Size>], source: Size, goal: Size) -> List<Size>? {
-  proved require search.is_search_of(links), search.can_find(goal)
+  proved require search.is_search_of(links), search.is_layered(links), search.can_find(goal)
   proved require source < links.size and search.starts == links[source]
-  claim search.is_search_of(links) and search.has_settings_of(old search)
+  claim search.is_search_of(links)
+    and search.is_layered(links)
+    and search.has_settings_of(old search)
   claim (result is not none) == reaches(edges_of(links), source, goal)
-  claim if result is some(path) { is_path(edges_of(links), path, source, goal) }
+  claim if result is some(path) { is_shortest_path(edges_of(links), path, source, goal) }
 
   proof adjacency.reaches_by_targets(links, source, goal)
-  if search.find(links, goal) { [source] + search.trail(goal) } else { none }
+  if not search.find(links, goal) { return none }
+  proof found_by_fewest_links(search, links, source, goal)
+  [source] + search.trail(goal)
 }
 
 // Returns, for each node, the positions of the pairs that start there.

@@ -21,6 +21,25 @@ pub spec fn reaches<N: Equal + Copy>(edges: [(N, N)], from: N, to: N) -> Bool {
   any walk: Walk<N> { is_path(edges, walk.nodes, from, to) }
 }
 
+// Whether `path` leads from `from` to `to`, and no other path does so in fewer edges.
+pub spec fn is_shortest_path<N: Equal + Copy>(edges: [(N, N)], path: [N], from: N, to: N) -> Bool {
+  is_path(edges, path, from, to) and no_path_is_shorter(edges, from, to, path.size)
+}
+
+// Whether every path from `from` to `to` lists at least `size` nodes.
+pub spec fn no_path_is_shorter<N: Equal + Copy>(
+  edges: [(N, N)],
+  from: N,
+  to: N,
+  size: Int,
+) -> Bool {
+  opaque
+
+  every walk: Walk<N> {
+    if is_path(edges, walk.nodes, from, to) { walk.nodes.size >= size }
+  }
+}
+
 pub spec fn same_reachability<N: Equal + Copy>(edges: [(N, N)], others: [(N, N)]) -> Bool {
   every from: N, to: N { reaches(edges, from, to) == reaches(others, from, to) }
 }
@@ -57,6 +76,17 @@ pub proof fn path_reaches<N: Equal + Copy>(edges: [(N, N)], path: [N], from: N, 
 proof fn walk_reaches<N: Equal + Copy>(edges: [(N, N)], walk: Walk<N>, from: N, to: N) {
   require is_path(edges, walk.nodes, from, to)
   claim reaches(edges, from, to)
+}
+
+pub proof fn walk_is_no_shorter<N: Equal + Copy>(
+  edges: [(N, N)],
+  walk: Walk<N>,
+  from: N,
+  to: N,
+  size: Int,
+) {
+  require is_path(edges, walk.nodes, from, to), no_path_is_shorter(edges, from, to, size)
+  claim walk.nodes.size >= size
 }
 
 pub proof fn edge_reaches<N: Equal + Copy>(edges: [(N, N)], from: N, to: N) {
@@ -185,5 +215,45 @@ proof fn steps_stay_inside<N: Equal + Copy>(
 
   if steps > 1 {
     steps_stay_inside(edges, is_inside, path, from, to, steps - 1)
+  }
+}
+
+// If the edges from `from` lead to level 0, and no edge climbs more than one level, then a path
+// needs another edge for each level that it climbs.
+pub proof fn climbs_slowly<N: Equal + Copy>(
+  edges: [(N, N)],
+  level_of: fn(N) -> Int,
+  from: N,
+  to: N,
+) {
+  require every edge in edges { level_of(edge.1) <= level_of(edge.0) + 1 }
+  require every edge in edges { edge.0 != from or level_of(edge.1) == 0 }
+  claim no_path_is_shorter(edges, from, to, level_of(to) + 2)
+
+  prove every walk: Walk<N> {
+    if is_path(edges, walk.nodes, from, to) { walk.nodes.size >= level_of(to) + 2 }
+  } by {
+    steps_climb_slowly(edges, level_of, walk.nodes, from, to, walk.nodes.size - 1)
+  }
+}
+
+proof fn steps_climb_slowly<N: Equal + Copy>(
+  edges: [(N, N)],
+  level_of: fn(N) -> Int,
+  path: [N],
+  from: N,
+  to: N,
+  steps: Int,
+) {
+  require every edge in edges { level_of(edge.1) <= level_of(edge.0) + 1 }
+  require every edge in edges { edge.0 != from or level_of(edge.1) == 0 }
+  require is_path(edges, path, from, to), 1 <= steps < path.size
+  decreases steps
+  claim level_of(path[steps]) < steps
+
+  prove edges.has((path[steps - 1], path[steps]))
+
+  if steps > 1 {
+    steps_climb_slowly(edges, level_of, path, from, to, steps - 1)
   }
 }

@@ -8,8 +8,9 @@ part proofs/search
 import ./adjacency { are_below, covers, edges_of, has_link, is_ranked }
 import ./reach
 
-// `parent` is the position of the visit that led here. A start has none.
-type Visit { node: Size, parent: Size? }
+// `parent` is the position of the visit that led here. A start has none. `depth` counts the links
+// that were followed from a start.
+type Visit { node: Size, parent: Size?, depth: ProofOnly<Size> }
 
 pub type Search {
   // The nodes that have been found, in order. Those from `expanded` on are the queue.
@@ -30,8 +31,13 @@ pub type Search {
     if position is some(at) { at < @visits.size and @visits[at].node == node }
   }
   claim every at, visit in @visits {
-    if visit.parent is some(parent) { parent < at }
+    if visit.parent is some(parent) {
+      parent < at and visit.depth == @visits[parent].depth + 1
+    } else {
+      visit.depth == 0
+    }
   }
+  claim every at, visit in @visits { visit.depth <= at and @ranks[visit.node] >= @floor }
 
 pub fn Search.new(take ranks: List<u32>) -> Search {
   claim result.ranks == old ranks
@@ -75,9 +81,11 @@ pub fn Search.find(edit self, links: [List<Size>], goal: Size) -> Bool {
   claim @is_search_of(links) and @has_settings_of(old self)
   claim result == covers(links, @starts, goal)
   claim result == @has_found(goal)
+  claim if (old self).is_layered(links) { @is_layered(links) }
 
   while @positions[goal] is none and @expanded < @visits.size {
     invariant @is_search_of(links) and @has_settings_of(old self)
+    invariant if (old self).is_layered(links) { @is_layered(links) }
     decreases @ranks.size - @expanded
 
     proof pigeonhole_in_range(@visits, visit => visit.node, 0, @ranks.size)
@@ -97,6 +105,7 @@ pub fn Search.find(edit self, links: [List<Size>], goal: Size) -> Bool {
 pub fn Search.trail(self, goal: Size) -> List<Size> {
   proved require @has_found(goal)
   claim @is_trail(result) and result[result.size - 1] == goal
+  claim result.size == @depth_of(goal) + 1
   claim never panics
 
   var at = @positions[goal] else panic("the goal has been found")
@@ -107,6 +116,7 @@ pub fn Search.trail(self, goal: Size) -> List<Size> {
       and trail[0] == goal
       and trail[trail.size - 1] == @visits[at].node
     invariant every step in 1..trail.size { @led_to(trail[step], trail[step - 1]) }
+    invariant trail.size + @visits[at].depth == @depth_of(goal) + 1
     decreases at
 
     at = parent
@@ -121,11 +131,13 @@ pub fn Search.trail(self, goal: Size) -> List<Size> {
 fn Search.expand(edit self, links: [List<Size>]) {
   proved require @is_search_of(links), @expanded < @visits.size
   claim @is_search_of(links) and @has_settings_of(old self) and @expanded == old @expanded + 1
+  claim if (old self).is_layered(links) { @is_layered(links) }
 
   node = @visits[@expanded].node
   for at, next in links[node] {
     invariant @is_search_of(links) and @has_settings_of(old self)
     invariant every earlier in links[node][..at] { @has_met(earlier) }
+    invariant if (old self).is_layered(links) { @is_layered(links) }
 
     @visit(next, @expanded)
   }
@@ -138,7 +150,8 @@ fn Search.visit(edit self, node: Size, parent: Size?) {
 
   if @ranks[node] < @floor or @positions[node] is not none { return }
   @positions[node] = @visits.size
-  @visits.push(Visit { node, parent })
+  spec depth = if parent is some(at) { @visits[at].depth + 1 } else { 0 }
+  @visits.push(Visit { node, parent, depth: proof_only(depth) })
 }
 
 // The claims above are written in these terms.
@@ -180,6 +193,27 @@ pub spec fn Search.is_search_of(self, links: [List<Size>]) -> Bool {
       } else {
         @starts.has(visit.node)
       }
+    }
+}
+
+// How many links the search followed to `node`. It's 0 for a node that hasn't been found.
+pub spec fn Search.depth_of(self, node: Size) -> Int {
+  if node < @positions.size and @positions[node] is some(at) { @visits[at].depth } else { 0 }
+}
+
+// Whether the search has found nodes nearest first. Adding a start partway through spoils that.
+pub spec fn Search.is_layered(self, links: [List<Size>]) -> Bool {
+  (every start in @starts { @depth_of(start) == 0 })
+    // Nothing that's been found is more than one link deeper than a node in the queue.
+    and (every queued in @expanded..@visits.size {
+      every visit in @visits { visit.depth <= @visits[queued].depth + 1 }
+    })
+    and (every later in 0..@visits.size {
+      every earlier in 0..later { @visits[earlier].depth <= @visits[later].depth }
+    })
+    and links.size == @ranks.size
+    and every at in 0..@expanded {
+      every next in links[@visits[at].node] { @depth_of(next) <= @visits[at].depth + 1 }
     }
 }
 

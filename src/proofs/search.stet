@@ -22,3 +22,24 @@ proof fn missed_is_not_covered(search: Search, links: [List<Size>], goal: Size) 
     reach.stays_inside(edges_of(links), node => search.has_met(node), start, goal)
   }
 }
+
+// A node's depth, but no more than `limit`. One that the search hasn't come to yet is at the limit.
+spec fn level_of(search: Search, limit: Int, node: Size) -> Int {
+  if search.has_met(node) { min(search.depth_of(node), limit) } else { limit }
+}
+
+// No link climbs more than one level, so no path gets to `goal` sooner than the search did.
+pub proof fn found_by_fewest_links(search: Search, links: [List<Size>], source: Size, goal: Size) {
+  require search.is_search_of(links), search.is_layered(links), search.has_found(goal)
+  require source < links.size, search.starts == links[source]
+  claim reach.no_path_is_shorter(edges_of(links), source, goal, search.depth_of(goal) + 2)
+
+  limit = search.depth_of(goal)
+  prove every edge in edges_of(links) {
+    level_of(search, limit, edge.1) <= level_of(search, limit, edge.0) + 1
+  } by {
+    prove has_link(links, edge.0, edge.1)
+  }
+
+  reach.climbs_slowly(edges_of(links), node => level_of(search, limit, node), source, goal)
+}
