@@ -159,6 +159,7 @@ pub fn Graph.thinned(self, pinned: [(N, N)] = []) -> Graph<N> fails UnknownPin<N
   var links = copy @links
   pins = numbering.links_of(@numbers, Set.of(pinned).into_list())
   prove mirror.mirrors(@numbers, pinned, edges_of(pins))
+  proof adjacency.bounded_is_closed(@links)
   thinning.thin(edit links, pins)
   edges = numbering.edges_among(@numbers, @edges, links)
   proof mirror.reduction_carries_over(
@@ -218,6 +219,7 @@ fn Graph.find_unimplied(self, edges: [(N, N)]) -> (N, N)? {
     if not @numbers.has(edge.0) or not @numbers.has(edge.1) { return edge }
   }
 
+  proof adjacency.bounded_is_closed(@links)
   pairs = numbering.numbered(@numbers, edges)
   if queries.find_unreachable(@links, pairs) is some(at) { return edges[at] }
   proof reach.implied_reaches(@edges, edges)
@@ -232,6 +234,7 @@ fn Graph.replacements(self, edges: [(N, N)]) -> List<Dropped<N>> {
   }
 
   proof mirror.reach_carries_over(@nodes, @numbers, @edges, edges_of(@links))
+  proof adjacency.bounded_is_closed(@links)
   var dropped = List<Dropped<N>>()
   for at, path in queries.shortest_paths(@links, numbering.numbered(@numbers, edges)) {
     invariant dropped.size == at

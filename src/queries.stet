@@ -20,6 +20,7 @@ pub fn shortest_path(links: [List<Size>], source: Size, goal: Size) -> List<Size
 
 // Returns a shortest path for each pair. Every pair has to have one.
 pub fn shortest_paths(links: [List<Size>], pairs: [(Size, Size)]) -> List<List<Size>> {
+  proved require ranking.can_rank(links)
   proved require every pair in pairs { pair.0 < links.size and pair.1 < links.size }
   proved require reach.implies(edges_of(links), pairs)
   claim result.size == pairs.size
@@ -48,6 +49,7 @@ pub fn shortest_paths(links: [List<Size>], pairs: [(Size, Size)]) -> List<List<S
 
 // Returns the position of a pair that has no path, if there is one.
 pub fn find_unreachable(links: [List<Size>], pairs: [(Size, Size)]) -> Size? {
+  proved require ranking.can_rank(links)
   proved require every pair in pairs { pair.0 < links.size and pair.1 < links.size }
   claim if result is some(at) {
     at < pairs.size and not reaches(edges_of(links), pairs[at].0, pairs[at].1)

@@ -14,6 +14,7 @@ import ./search { Search }
 
 // Removes links until each one that's left is needed, or is among `pins`.
 pub fn thin(edit links: List<List<Size>>, pins: [List<Size>]) {
+  proved require ranking.can_rank(links)
   proved require pins.size == links.size, is_subset(edges_of(pins), edges_of(links))
   claim is_thinning(old links, pins, links)
   claim every edge in edges_of(links) {
