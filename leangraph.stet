@@ -5,7 +5,6 @@
 pub module
 
 must terminate
-must only panic explicitly
 
 import ./src/adjacency { edges_of }
 import ./src/mirror
@@ -59,6 +58,7 @@ UnknownPin<N: Owned + Shown> is Shown {
 // Builds a graph. A node or an edge that's given twice counts once. An edge can't introduce a node,
 // or a misspelled name would silently cut a chain in two.
 pub fn Graph.new(nodes: [N], edges: [(N, N)]) -> Graph<N> fails UnknownNode<N> {
+  claim never panics
   claim succeeds == every edge in edges { nodes.has(edge.0) and nodes.has(edge.1) }
   claim if succeeds {
     every node: N { result.nodes.has(node) == nodes.has(node) }
@@ -92,6 +92,7 @@ pub fn Graph.new(nodes: [N], edges: [(N, N)]) -> Graph<N> fails UnknownNode<N> {
 // Returns a shortest path, with both of its ends, or none if `from` doesn't reach `to`. A path has
 // at least one edge, so a node reaches itself only if it's on a loop.
 pub fn Graph.path(self, from: N, to: N) -> List<N>? {
+  claim never panics
   claim (result is not none) == reaches(@edges, from, to)
   claim if result is some(path) { is_shortest_path(@edges, path, from, to) }
 
@@ -104,6 +105,7 @@ pub fn Graph.path(self, from: N, to: N) -> List<N>? {
 
 // Removes the redundant edges, apart from those that are `pinned`, and gives a path for each.
 pub fn Graph.reduce(self, pinned: [(N, N)] = []) -> Reduction<N> fails UnknownPin<N> {
+  claim never panics
   claim succeeds == is_subset(pinned, @edges)
   claim if fails unknown {
     pinned.first_where(pin => not @edges.has(pin)) == unknown.edge
@@ -144,6 +146,7 @@ pub fn Graph.reduce(self, pinned: [(N, N)] = []) -> Reduction<N> fails UnknownPi
 // Returns just the graph that `reduce` would. That saves the memory for the paths, which together
 // can be far larger than the input.
 pub fn Graph.thinned(self, pinned: [(N, N)] = []) -> Graph<N> fails UnknownPin<N> {
+  claim never panics
   claim succeeds == is_subset(pinned, @edges)
   claim if fails unknown {
     pinned.first_where(pin => not @edges.has(pin)) == unknown.edge
@@ -184,6 +187,7 @@ pub fn Graph.thinned(self, pinned: [(N, N)] = []) -> Graph<N> fails UnknownPin<N
 
 // Says whether the same nodes reach the same nodes in both graphs.
 pub fn Graph.is_equivalent_to(self, other: Graph<N>) -> Bool {
+  claim never panics
   claim result == same_reachability(@edges, other.edges)
 
   @difference_from(other) is none
@@ -191,6 +195,7 @@ pub fn Graph.is_equivalent_to(self, other: Graph<N>) -> Bool {
 
 // Returns a relation that only one of the graphs implies, or none if they're equivalent.
 pub fn Graph.difference_from(self, other: Graph<N>) -> Difference<N>? {
+  claim never panics
   claim match result {
     none => same_reachability(@edges, other.edges)
     some(:only_here(from, to)) => reaches(@edges, from, to) and not reaches(other.edges, from, to)

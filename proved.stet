@@ -1,6 +1,10 @@
 // Generic code is proved only for the types that it's used with. So this file, which users can't
 // import, makes every call with each usual kind of node.
 
+// This covers the whole package. In leangraph.stet, it would make an importer's release prove each
+// index for its own type of node without the help of our claims, and that release would fail.
+must not panic
+
 import ./leangraph { Graph }
 
 pub type Stage = plan | build | ship
