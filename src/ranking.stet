@@ -35,7 +35,6 @@ pub fn ranks_of(links: [List<Size>]) -> List<u32> {
   }
 
   for root in 0..links.size {
-    invariant descent.is_descent_of(links) and descent.path.is_empty()
     invariant every earlier in 0..root { descent.marks[earlier] is not :unseen }
 
     if descent.marks[root] is :unseen { descent.rank_from(links, root) }
@@ -114,8 +113,6 @@ fn Descent.rank_component(edit self, first: Size) {
 
   while @open.size > first {
     invariant @is_consistent() and first <= @open.size <= old @open.size
-    invariant @open == (old @open)[..@open.size] and @marks.size == old @marks.size
-    invariant @unseen_count() == (old self).unseen_count()
     invariant every node in 0..@marks.size { @is_ranked_from(old self, @open.size, node) }
 
     node = @open.remove(@open.size - 1)

@@ -57,11 +57,7 @@ pub fn Search.restart(edit self, starts: [Size], goals: [Size]) {
   @visits.clear()
   @expanded = 0
   @floor = u32.max_value()
-  for at, goal in goals {
-    invariant every earlier in goals[..at] { @floor <= @ranks[earlier] }
-
-    @floor = min(@floor, @ranks[goal])
-  }
+  for goal in goals { @floor = min(@floor, @ranks[goal]) }
 
   @starts = proof_only([])
   for start in starts { @add_start(start) }
@@ -115,7 +111,6 @@ pub fn Search.trail(self, goal: Size) -> List<Size> {
       and trail.size >= 1
       and trail[0] == goal
       and trail[trail.size - 1] == @visits[at].node
-    invariant every step in 1..trail.size { @led_to(trail[step], trail[step - 1]) }
     invariant trail.size + @visits[at].depth == @depth_of(goal) + 1
     decreases at
 

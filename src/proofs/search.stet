@@ -35,6 +35,9 @@ pub proof fn found_by_fewest_links(search: Search, links: [List<Size>], source: 
   claim reach.no_path_is_shorter(edges_of(links), source, goal, search.depth_of(goal) + 2)
 
   limit = search.depth_of(goal)
+
+  // A link from an expanded node has been followed, and any other node is at most one level short
+  // of the limit. One that ranks too low to matter only links to others like it.
   prove every edge in edges_of(links) {
     level_of(search, limit, edge.1) <= level_of(search, limit, edge.0) + 1
   } by {
