@@ -59,17 +59,27 @@ At worst, the time to reduce or compare grows with nodes × edges, and one huge 
 The paths together can be far larger than the input, and those in the second row take over 2 GB to build. If that's too much, call `thinned`, and ask its result for just the paths that you need.
 
 ## What's proved
-These hold for every graph, with or without loops. The claims are in leangraph.stet, and src/reach.stet defines their terms.
+These hold for every graph, with or without loops. The claims are in leangraph.stet, and src/reach.stet and src/ordering.stet define their terms.
 - One node reaches another afterward exactly when it did before, and no node is lost.
 - Every kept edge comes from the input, and every pinned edge is kept.
 - No unpinned edge that's kept can be removed without losing some reachability.
-- Every edge is either kept or listed as dropped. Each dropped edge's path leads from its start to its end, along kept edges only.
-- `is_equivalent_to` and `difference_from` give true answers, and `path` returns a real path exactly when there is one.
-- A new graph has just the nodes and edges that it was given. A call fails exactly when there's an unknown node or pin, as the table says.
-- The package's own loops end, and its indexes stay in range.
+- Every edge that isn't kept is listed as dropped, exactly once. Its path leads from its start to its end along kept edges only, and no such path is shorter.
+- `path` returns a real path exactly when there is one, and no path is shorter.
+- `is_equivalent_to` and `difference_from` give true answers.
+- A new graph has just the nodes and edges that it was given, each once, where it first appeared. The nodes, the kept edges and the dropped edges stay in that order.
+- `thinned` returns the same graph as `reduce`, or the same failure.
+- A call fails exactly when there's an unknown node or pin, as the table says, and the failure names the first.
+- Every call ends, and none panics. That rests on no check at run time: the order of components, by which a search skips work, is proved too.
 
-The proofs are checked for nodes that are Ints, Texts, a variant and a record (proved.stet), and they assume the claims of Stet's libraries.
+**Where the proofs stop.**
+- They're checked for nodes that are Ints, Texts, a variant and a record (proved.stet). Other types run the same code, but aren't proved here.
+- They assume the claims of Stet's standard library, and that memory and time don't run out. A Map or a Set has room for 2^32 - 1 entries, which limits the nodes and the edges.
+- They don't say which edges a loop keeps, which of several shortest paths you get, or which relation `difference_from` names.
+- A program that says `must not panic` can't call this package, since that check doesn't use the package's claims. `must only panic explicitly` works.
 
-**Checked on every call:** reducing and comparing skip work by an order of the nodes that Stet's `graph` library gives. That order isn't proved, so it's checked, and a wrong one would cause a panic.
+**Only tested:** the wording of a failure's message, and that nodes count as one component only if each reaches the other, which only affects speed. The times above were measured by hand, and no test limits them.
 
-**Only tested:** that paths are shortest, that `thinned` and `reduce` agree, that lists keep their order and have no repeats, and what a failure names. The tests compare the package with a plain model, on random graphs and on every graph of three nodes with every choice of pins. test/large.stet runs large graphs.
+The tests also check the proved rules, in case a claim says the wrong thing.
+- tests/ compares the package with a plain model, on random graphs of up to 40 nodes, and on every graph of three nodes with every choice of pins.
+- test/large.stet reduces graphs of up to 200,000 nodes, with and without pins. A search that shares no code with the package checks every replacement path, and that the random graphs have no spare edge. The other shapes have a known answer.
+- test/importer.sh releases the example above in a new project, and checks what it prints.
