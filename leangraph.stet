@@ -27,6 +27,8 @@ pub type Graph<N: Key + Copy + Owned> {
   claim has_no_repeats(@nodes) and has_no_repeats(@edges)
   claim mirror.is_numbering(@nodes, @numbers) and @links.size == @nodes.size
   claim mirror.mirrors(@numbers, @edges, edges_of(@links))
+  // The order of the links settles ties, so it has to follow from what a caller can see.
+  claim @links == numbering.links_of(@numbers, @edges)
 
 // A leaner graph, and the edges that it does without, in their original order.
 pub data Reduction<N: Key + Copy + Owned> { graph: Graph<N>, dropped: List<Dropped<N>> }

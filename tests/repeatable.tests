@@ -1,6 +1,7 @@
 // A graph's answers follow from its nodes and edges, however it was made.
 
 import leangraph { Graph }
+import ./model { NodeCount }
 
 // Two ways of the same length lead from 0 to 3, and so does a shortcut.
 fn diamond() -> Graph<Int> {
@@ -24,4 +25,18 @@ test "pins that were lifted don't decide which way into a loop stays" {
   unchanged = graph.thinned([(0, 2), (0, 1)])
   expect unchanged.edges == graph.edges
   expect unchanged.thinned().edges == graph.thinned().edges
+}
+
+test "a lean graph answers as one that's built from its nodes and edges does" (
+  node_count: NodeCount,
+  seed: u32,
+) {
+  sample = model.sample(node_count, seed)
+  lean = Graph<Int>.new(sample.nodes, sample.edges).thinned(sample.pinned)
+  loaded = reloaded(lean)
+
+  expect lean.reduce().dropped == loaded.reduce().dropped
+  for from in lean.nodes {
+    for to in lean.nodes { expect lean.path(from, to) == loaded.path(from, to) }
+  }
 }
