@@ -12,7 +12,7 @@
 5. Two graphs are called equivalent exactly when the same nodes reach the same nodes in both.
 
 ## Other rules
-- Where a loop leaves a choice of edges to keep, the choice depends on the order of the nodes and edges. The same input always gives the same answer.
+- Where there's a choice of edges to keep in a loop, or of shortest paths, it depends on the order of the nodes and edges. The order of the pins doesn't matter, and nor does how the graph was made.
 - A pinned edge counts as a way through, so it can make an unpinned edge redundant.
 - `path` returns none for a node that the graph doesn't have.
 - If several edges or pins are unknown, the failure names the first. If both ends of that edge are unknown, `UnknownNode` names its start.

@@ -67,6 +67,7 @@ These hold for every graph, with or without loops. The claims are in leangraph.s
 - `path` returns a real path exactly when there is one, and no path is shorter.
 - `is_equivalent_to` and `difference_from` give true answers.
 - A new graph has just the nodes and edges that it was given, each once, where it first appeared. The nodes, the kept edges and the dropped edges stay in that order.
+- What a graph keeps privately follows from its `nodes` and `edges`, so a lean graph answers just as one that's built from those does.
 - `thinned` returns the same graph as `reduce`, or the same failure.
 - A call fails exactly when there's an unknown node or pin, as the table says, and the failure names the first.
 - Every call ends, and none panics. That rests on no check at run time: the order of components, by which a search skips work, is proved too.

@@ -28,7 +28,7 @@ pub type Graph<N: Key + Copy + Owned> {
   claim mirror.is_numbering(@nodes, @numbers) and @links.size == @nodes.size
   claim mirror.mirrors(@numbers, @edges, edges_of(@links))
   // The order of the links settles ties, so it has to follow from what a caller can see.
-  claim @links == numbering.links_of(@numbers, @edges)
+  claim mirror.is_in_order(@numbers, @edges, @links)
 
 // A leaner graph, and the edges that it does without, in their original order.
 pub data Reduction<N: Key + Copy + Owned> { graph: Graph<N>, dropped: List<Dropped<N>> }
@@ -184,7 +184,8 @@ pub fn Graph.thinned(self, pinned: [(N, N)] = []) -> Graph<N> fails UnknownPin<N
     mirror.edge_carries_over(@nodes, @numbers, pinned, edges_of(pins), edge)
   }
 
-  Graph { ..self, edges, links }
+  // Thinning has shuffled `links`, so they're built again in the order of `edges`.
+  Graph { ..self, edges, links: numbering.links_of(@numbers, edges) }
 }
 
 // Says whether the same nodes reach the same nodes in both graphs.

@@ -41,6 +41,21 @@ pub spec fn mirrors<N: Key + Copy>(
     }
 }
 
+// Whether each node's links are those of `edges` that start there, in the same order.
+pub spec fn is_in_order<N: Key + Copy>(
+  numbers: Map<N, Size>,
+  edges: [(N, N)],
+  links: [List<Size>],
+) -> Bool {
+  every from, targets in links { targets == targets_of(numbers, edges, from) }
+}
+
+spec fn targets_of<N: Key + Copy>(numbers: Map<N, Size>, edges: [(N, N)], from: Int) -> List<Size> {
+  last = edges.last() else return []
+  earlier = targets_of(numbers, edges[..edges.size - 1], from)
+  if number_of(numbers, last.0) == from { earlier + [number_of(numbers, last.1)] } else { earlier }
+}
+
 // Whether `names` has the node for each number of `path`.
 pub spec fn is_named<N: Key + Copy>(nodes: [N], path: [Size], names: [N]) -> Bool {
   names.size == path.size

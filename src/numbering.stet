@@ -4,7 +4,7 @@
 // than the types here need.
 
 import ./adjacency { edges_of, has_link }
-import ./mirror { are_known, is_numbering, mirrors }
+import ./mirror { are_known, is_in_order, is_numbering, mirrors }
 import ./ordering { has_no_repeats, keeps_order, without_repeats }
 
 // Returns the nodes without repeats, and the position of each in that list.
@@ -29,10 +29,12 @@ pub fn number_nodes<N: Key + Copy + Owned>(nodes: [N]) -> (List<N>, Map<N, Size>
 pub fn links_of<N: Key + Copy + Owned>(numbers: Map<N, Size>, edges: [(N, N)]) -> List<List<Size>> {
   proved require are_known(numbers, edges), every _, number in numbers { number < numbers.size }
   claim result.size == numbers.size and mirrors(numbers, edges, edges_of(result))
+  claim is_in_order(numbers, edges, result)
 
   var links = List.filled(numbers.size, List<Size>())
   for at, (from, to) in edges {
     invariant links.size == numbers.size and mirrors(numbers, edges[..at], edges_of(links))
+    invariant is_in_order(numbers, edges[..at], links)
 
     spec before = links
     links[numbers[from]].push(numbers[to])

@@ -40,3 +40,9 @@ test "a lean graph answers as one that's built from its nodes and edges does" (
     for to in lean.nodes { expect lean.path(from, to) == loaded.path(from, to) }
   }
 }
+
+test "the order of the pins changes nothing" (node_count: NodeCount, seed: u32) {
+  sample = model.sample(node_count, seed)
+  graph = Graph<Int>.new(sample.nodes, sample.edges)
+  expect graph.reduce(sample.pinned).dropped == graph.reduce(sample.pinned.reversed()).dropped
+}
