@@ -46,17 +46,23 @@ A node can be anything that a Map can keep as its key, such as a Text, a number 
 - A path has at least one edge, so a node reaches itself only if it's on a loop. An edge from A to A stays, unless a longer loop passes through A.
 
 ## Large graphs
-At worst, the time to reduce or compare grows with nodes × edges, and one huge tangle of loops comes close to that. These are times to build and reduce a graph, on one core:
+The time to reduce or compare is in step with the graph's size if its edges join nodes of about the same depth, as in a tree or a chart that's laid out in terms. At worst it grows with nodes × edges. These are times to build and reduce a graph, on one core:
 
 | Graph | Nodes | Edges | Time |
 |-|-:|-:|-:|
 | A chain with shortcuts | 1,000,000 | 5,000,000 | 1.6 s |
+| Random, in layers of 50 | 200,000 | 600,000 | 1.1 s |
 | Every node points to every later one | 1,000 | 500,000 | 1.6 s |
 | Random, without loops | 100,000 | 500,000 | 5.6 s |
 | Random, with loops | 5,000 | 25,000 | 0.7 s |
 | Random, with loops | 30,000 | 150,000 | 38 s |
 
-The paths together can be far larger than the input, and those in the second row take over 2 GB to build. If that's too much, call `thinned`, and ask its result for just the paths that you need.
+Some plain shapes are near the worst case too. With 20,000 nodes, each of these takes 1 to 6 s, and four times as long at twice the size:
+- thinning a chain in which every node also points to the last one, or back to the one before
+- thinning a loop with a side branch at every node
+- comparing a loop with the same loop the other way around
+
+The paths together can be far larger than the input, and those where every node points to every later one take over 2 GB to build. If that's too much, call `thinned`, and ask its result for just the paths that you need.
 
 ## What's proved
 These hold for every graph, with or without loops. The claims are in leangraph.stet, and src/reach.stet and src/ordering.stet define their terms.
@@ -70,7 +76,7 @@ These hold for every graph, with or without loops. The claims are in leangraph.s
 - What a graph keeps privately follows from its `nodes` and `edges`, so a lean graph answers just as one that's built from those does.
 - `thinned` returns the same graph as `reduce`, or the same failure.
 - A call fails exactly when there's an unknown node or pin, as the table says, and the failure names the first.
-- Every call ends, and none panics. That rests on no check at run time: the order of components, by which a search skips work, is proved too.
+- Every call ends, and none panics. That rests on no check at run time: the order of the nodes, by which a search skips work, is proved too.
 
 **Where the proofs stop.**
 - They're checked for nodes that are Ints, Texts, a variant and a record (proved.stet). Other types run the same code, but aren't proved here.
@@ -78,7 +84,7 @@ These hold for every graph, with or without loops. The claims are in leangraph.s
 - They don't say which edges a loop keeps, which of several shortest paths you get, or which relation `difference_from` names.
 - A program that says `must not panic` can't call this package, since that check doesn't use the package's claims. `must only panic explicitly` works.
 
-**Only tested:** the wording of a failure's message, and that nodes count as one component only if each reaches the other, which only affects speed. The times above were measured by hand, and no test limits them.
+**Only tested:** the wording of a failure's message, and speed, including how finely the nodes are ranked for a search to skip them. test/speed.stet allows 15 s for each of several trees and layered charts of 200,000 nodes or more. The times above were measured by hand.
 
 The tests also check the proved rules, in case a claim says the wrong thing.
 - tests/ compares the package with a plain model, on random graphs of up to 40 nodes, and on every graph of three nodes with every choice of pins.

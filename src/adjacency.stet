@@ -1,6 +1,7 @@
 // Terms for claims about a numbered graph, in which `links[from]` lists the nodes that `from`
 // points to. Nothing here is compiled.
 
+import ./rank { Rank }
 import ./reach { reaches }
 
 pub spec fn has_link(links: [List<Size>], from: Int, to: Size) -> Bool {
@@ -38,9 +39,9 @@ pub spec fn is_closed(links: [List<Size>]) -> Bool {
 }
 
 // Whether every node has a rank, and no link leads to a higher one.
-pub spec fn is_ranked(links: [List<Size>], ranks: [u32]) -> Bool {
+pub spec fn is_ranked(links: [List<Size>], ranks: [Rank]) -> Bool {
   ranks.size == links.size and every from, targets in links {
-    every to in targets { to < links.size and ranks[to] <= ranks[from] }
+    every to in targets { to < links.size and ranks[from].may_reach(ranks[to]) }
   }
 }
 

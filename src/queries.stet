@@ -1,6 +1,8 @@
 // Finds paths between numbered nodes. Pairs that start at the same node share one search.
 
 import ./adjacency { edges_of, is_ranked }
+import ./components
+import ./rank
 import ./ranking
 import ./reach { is_shortest_path, reaches }
 import ./search { Search, found_by_fewest_links }
@@ -13,14 +15,14 @@ pub fn shortest_path(links: [List<Size>], source: Size, goal: Size) -> List<Size
   claim if result is some(path) { is_shortest_path(edges_of(links), path, source, goal) }
 
   // Real ranks would cost more than they save in a single search.
-  var search = Search.new(List.filled(links.size, u32(0)))
+  var search = Search.new(List.filled(links.size, rank.lowest))
   search.restart(links[source], [goal])
   find_path(edit search, links, source, goal)
 }
 
 // Returns a shortest path for each pair. Every pair has to have one.
 pub fn shortest_paths(links: [List<Size>], pairs: [(Size, Size)]) -> List<List<Size>> {
-  proved require ranking.can_rank(links)
+  proved require components.can_rank(links)
   proved require every pair in pairs { pair.0 < links.size and pair.1 < links.size }
   proved require reach.implies(edges_of(links), pairs)
   claim result.size == pairs.size
@@ -49,7 +51,7 @@ pub fn shortest_paths(links: [List<Size>], pairs: [(Size, Size)]) -> List<List<S
 
 // Returns the position of a pair that has no path, if there is one.
 pub fn find_unreachable(links: [List<Size>], pairs: [(Size, Size)]) -> Size? {
-  proved require ranking.can_rank(links)
+  proved require components.can_rank(links)
   proved require every pair in pairs { pair.0 < links.size and pair.1 < links.size }
   claim if result is some(at) {
     at < pairs.size and not reaches(edges_of(links), pairs[at].0, pairs[at].1)

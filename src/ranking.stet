@@ -1,138 +1,65 @@
 // Ranks the nodes so that no link leads to a higher rank. A search can then ignore whatever ranks
 // below all of its goals.
-//
-// This is Tarjan's algorithm for strongly connected components, without recursion. Stet's `graph`
-// library has one too, but its order isn't proved, and it may panic.
 
-part proofs/ranking
+import ./adjacency { is_ranked }
+import ./components { can_rank, is_descending }
+import ./rank { Rank }
 
-import ./adjacency { is_closed, is_ranked }
-
-// An open node has been entered but not yet ranked. Its mark holds its position in `Descent.open`.
-type Mark = unseen | open(Size) | ranked
-
-// The node at position `at` of `Descent.open`, which has had `followed` of its links dealt with.
-// `low` is the lowest position that it's known to reach, or else its own.
-type Frame { at: Size, followed: Size, low: Size }
-
-// A depth-first search. `path` leads from where it began to the node that it's at.
-type Descent {
-  marks: List<Mark>,
-  ranks: List<u32>,
-  next_rank: u32 = 0,
-  open: List<Size> = [],
-  path: List<Frame> = [],
-}
-
-// Two nodes share a rank if each reaches the other.
-pub fn ranks_of(links: [List<Size>]) -> List<u32> {
+pub fn ranks_of(links: [List<Size>]) -> List<Rank> {
   proved require can_rank(links)
   claim is_ranked(links, result)
 
-  var descent = Descent {
-    marks: List.filled(links.size, Mark.unseen),
-    ranks: List.filled(links.size, u32(0)),
-  }
-
-  for root in 0..links.size {
-    invariant every earlier in 0..root { descent.marks[earlier] is not :unseen }
-
-    if descent.marks[root] is :unseen { descent.rank_from(links, root) }
-  }
-
-  descent.ranks
+  component_of = components.ranks_of(links)
+  levels = levels_of(links, component_of)
+  component_of.map(component => Rank { component, level: levels[component] })
 }
 
-// Ranks `root`, and all that it reaches.
-fn Descent.rank_from(edit self, links: [List<Size>], root: Size) {
-  proved require @is_descent_of(links), @path.is_empty(), root < links.size, @marks[root] is :unseen
-  claim @is_descent_of(links) and @path.is_empty()
-  claim @has_seen_all_of(old self) and @marks[root] is not :unseen
+// Returns each component's level, which is one less than the lowest of those that link to it.
+fn levels_of(links: [List<Size>], component_of: [u32]) -> List<u32> {
+  proved require can_rank(links), is_descending(links, component_of)
+  claim result.size == links.size
+  claim every from in 0..links.size { is_leveled_at(links, component_of, result, from) }
 
-  @enter(links, root)
-  while @path.last() is some(frame) {
-    invariant @is_descent_of(links) and @has_seen_all_of(old self) and @marks[root] is not :unseen
-    decreases (@unseen_count(), @path.size, @links_left(links))
+  var levels = List.filled(links.size, u32.max_value())
+  order = lowest_first(component_of)
+  for at, from in reverse order {
+    // So a component that links to another isn't at level 0.
+    invariant levels.size == links.size and every component, level in levels { level >= component }
+    invariant every done in order[at..] { is_leveled_at(links, component_of, levels, done) }
 
-    if links[@open[frame.at]].get(frame.followed) is some(next) {
-      // A link that's entered is looked at again on the way back.
-      if @marks[next] is :unseen { @enter(links, next) } else { @pass(links, next) }
-    } else {
-      @leave(links)
+    here = component_of[from]
+    for passed, to in links[from] {
+      invariant levels.size == links.size
+        and every component, level in levels { level >= component }
+      invariant every done in order[at + 1..] { is_leveled_at(links, component_of, levels, done) }
+      invariant every earlier in links[from][..passed] {
+        levels[component_of[earlier]] <= levels[here]
+      }
+
+      there = component_of[to]
+      if there != here { levels[there] = min(levels[there], levels[here] - 1) }
     }
   }
+
+  levels
 }
 
-fn Descent.enter(edit self, links: [List<Size>], node: Size) {
-  proved require @is_descent_of(links), node < links.size, @marks[node] is :unseen
-  claim @is_descent_of(links) and @has_seen_all_of(old self) and @marks[node] is not :unseen
-  claim @unseen_count() < (old self).unseen_count()
-
-  at = @open.size
-  @marks[node] = :open(at)
-  @open.push(node)
-  @path.push(Frame { at, followed: 0, low: at })
-}
-
-// Deals with the current node's next link, which leads to a node that has been seen.
-fn Descent.pass(edit self, links: [List<Size>], next: Size) {
-  proved require @is_descent_of(links),
-    @path.last() is some(frame)
-      and links[@open[frame.at]].get(frame.followed) == next
-      and @marks[next] is not :unseen
-  claim @is_descent_of(links) and @marks == old @marks and @path.size == old @path.size
-  claim @links_left(links) < (old self).links_left(links)
-
-  edit top = @path[@path.size - 1]
-  top.followed += 1
-  if @marks[next] is :open(at) { top.low = min(top.low, at) }
-}
-
-// Goes back from a node that has no links left.
-fn Descent.leave(edit self, links: [List<Size>]) {
-  proved require @is_descent_of(links), not @path.is_empty(), @links_left(links) == 0
-  claim @is_descent_of(links) and @has_seen_all_of(old self)
-  claim @unseen_count() == (old self).unseen_count() and @path.size < old @path.size
-
-  frame = @path.remove(@path.size - 1)
-  if frame.low < frame.at {
-    edit parent = @path[@path.size - 1]
-    parent.low = min(parent.low, frame.low)
-  } else {
-    @rank_component(frame.at)
-  }
-}
-
-// Gives the next rank to the open nodes from position `first` on.
-fn Descent.rank_component(edit self, first: Size) {
-  proved require @is_consistent(), first < @open.size
-  claim @is_consistent() and @path == old @path and @open == old @open[..first]
-  claim @marks.size == old @marks.size and @next_rank == old @next_rank + 1
-  claim @unseen_count() == (old self).unseen_count()
-  claim every node in 0..@marks.size { @is_ranked_from(old self, first, node) }
-
-  while @open.size > first {
-    invariant @is_consistent() and first <= @open.size <= old @open.size
-    invariant every node in 0..@marks.size { @is_ranked_from(old self, @open.size, node) }
-
-    node = @open.remove(@open.size - 1)
-    @marks[node] = :ranked
-    @ranks[node] = @next_rank
+// Returns every node, from the lowest component to the highest.
+pub fn lowest_first(component_of: [u32]) -> List<Size> {
+  claim every node: Size { result.has(node) == (node < component_of.size) }
+  claim every later in 0..result.size {
+    every earlier in 0..later { component_of[result[earlier]] <= component_of[result[later]] }
   }
 
-  @next_rank += 1
-}
-
-// Returns every node, from the lowest rank to the highest.
-pub fn lowest_first(ranks: [u32]) -> List<Size> {
-  claim every node: Size { result.has(node) == (node < ranks.size) }
-
-  var nodes = List.filled_by(ranks.size, node => Size(node))
-  nodes.sort_by_int(node => ranks[node])
+  var nodes = List.filled_by(component_of.size, node => Size(node))
+  nodes.sort_by_int(node => component_of[node])
   nodes
 }
 
-// Whether every link leads to a node, and there's a rank for each node. A Map can't number more.
-pub spec fn can_rank(links: [List<Size>]) -> Bool {
-  is_closed(links) and links.size <= u32.max_value()
+// Whether no link from `from` leads to a higher level.
+spec fn is_leveled_at(links: [List<Size>], component_of: [u32], levels: [u32], from: Int) -> Bool {
+  is_descending(links, component_of)
+    and levels.size == links.size
+    and 0 <= from < links.size
+    and every to in links[from] { levels[component_of[to]] <= levels[component_of[from]] }
 }

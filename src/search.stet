@@ -6,6 +6,7 @@
 part proofs/search
 
 import ./adjacency { are_below, covers, edges_of, has_link, is_ranked }
+import ./rank { Rank }
 import ./reach
 
 // `parent` is the position of the visit that led here. A start has none. `depth` counts the links
@@ -18,9 +19,9 @@ pub type Search {
   expanded: Size = 0,
   // Each node's position in `visits`.
   positions: List<Size?>,
-  // No link leads to a higher rank, so a node that ranks below `floor` can't lead to a goal.
-  pub readonly ranks: List<u32>,
-  pub readonly floor: u32 = 0,
+  // No link leads to a higher rank, so a node whose rank can't reach `floor` can't lead to a goal.
+  pub readonly ranks: List<Rank>,
+  pub readonly floor: Rank = rank.lowest,
   pub readonly starts: ProofOnly<List<Size>> = proof_only([]),
 }
   claim @positions.size == @ranks.size and @expanded <= @visits.size
@@ -37,9 +38,9 @@ pub type Search {
       visit.depth == 0
     }
   }
-  claim every at, visit in @visits { visit.depth <= at and @ranks[visit.node] >= @floor }
+  claim every at, visit in @visits { visit.depth <= at and @ranks[visit.node].may_reach(@floor) }
 
-pub fn Search.new(take ranks: List<u32>) -> Search {
+pub fn Search.new(take ranks: List<Rank>) -> Search {
   claim result.ranks == old ranks
 
   Search { positions: List.filled(ranks.size, none), ranks }
@@ -56,8 +57,8 @@ pub fn Search.restart(edit self, starts: [Size], goals: [Size]) {
 
   @visits.clear()
   @expanded = 0
-  @floor = u32.max_value()
-  for goal in goals { @floor = min(@floor, @ranks[goal]) }
+  @floor = rank.highest
+  for goal in goals { @floor = @floor.floor_with(@ranks[goal]) }
 
   @starts = proof_only([])
   for start in starts { @add_start(start) }
@@ -143,7 +144,7 @@ fn Search.expand(edit self, links: [List<Size>]) {
 fn Search.visit(edit self, node: Size, parent: Size?) {
   proved require node < @ranks.size, if parent is some(at) { at < @visits.size }
 
-  if @ranks[node] < @floor or @positions[node] is not none { return }
+  if not @ranks[node].may_reach(@floor) or @positions[node] is not none { return }
   @positions[node] = @visits.size
   spec depth = if parent is some(at) { @visits[at].depth + 1 } else { 0 }
   @visits.push(Visit { node, parent, depth: proof_only(depth) })
@@ -152,7 +153,7 @@ fn Search.visit(edit self, node: Size, parent: Size?) {
 // The claims above are written in these terms.
 
 pub spec fn Search.can_find(self, node: Size) -> Bool {
-  node < @ranks.size and @ranks[node] >= @floor
+  node < @ranks.size and @ranks[node].may_reach(@floor)
 }
 
 pub spec fn Search.has_found(self, node: Size) -> Bool {

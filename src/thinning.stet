@@ -8,13 +8,14 @@
 part proofs/thinning
 
 import ./adjacency { are_below, covers, edges_of, has_link, is_ranked }
+import ./components
 import ./ranking
 import ./reach { implies, is_needed, is_subset, reaches }
 import ./search { Search }
 
 // Removes links until each one that's left is needed, or is among `pins`.
 pub fn thin(edit links: List<List<Size>>, pins: [List<Size>]) {
-  proved require ranking.can_rank(links)
+  proved require components.can_rank(links)
   proved require pins.size == links.size, is_subset(edges_of(pins), edges_of(links))
   claim is_thinning(old links, pins, links)
   claim every edge in edges_of(links) {
@@ -25,7 +26,7 @@ pub fn thin(edit links: List<List<Size>>, pins: [List<Size>]) {
   var search = Search.new(ranks)
 
   // In this order, most of what a search passes through has been thinned already.
-  order = ranking.lowest_first(ranks)
+  order = ranking.lowest_first(ranks.map(rank => rank.component))
   proof reach.implies_itself(edges_of(links))
   for at, node in order {
     invariant is_ranked(links, search.ranks) and is_thinning(old links, pins, links)

@@ -1,7 +1,7 @@
 // Checks that large charts of ordinary shapes are reduced in a time that's in step with their size.
 //
-// Each takes well under a second. The limit leaves room for a slow, busy machine, but not for a
-// search of the whole chart from each of its nodes, which takes minutes.
+// Each takes a second or less. The limit leaves room for a slow, busy machine, but not for a
+// search of the whole chart from each of its nodes, which can take minutes.
 
 import leangraph { Graph }
 import random

@@ -1,4 +1,4 @@
-part of ranking
+part of components
 
 spec fn Descent.unseen_count(self) -> Int { @marks.count(mark => mark is :unseen) }
 
