@@ -62,7 +62,7 @@ Some plain shapes are near the worst case too. With 20,000 nodes, each of these 
 - thinning a loop with a side branch at every node
 - comparing a loop with the same loop the other way around
 
-The paths together can be far larger than the input, and those where every node points to every later one take over 2 GB to build. If that's too much, call `thinned`, and ask its result for just the paths that you need.
+The paths together can be far larger than the input, and those where every node points to every later one take 1.4 GB. If that's too much, call `thinned`, and ask its result for just the paths that you need.
 
 ## What's proved
 These hold for every graph, with or without loops. The claims are in leangraph.stet, and src/reach.stet and src/ordering.stet define their terms.

@@ -244,7 +244,10 @@ fn Graph.replacements(self, edges: [(N, N)]) -> List<Dropped<N>> {
   proof mirror.reach_carries_over(@nodes, @numbers, @edges, edges_of(@links))
   proof adjacency.bounded_is_closed(@links)
   var dropped = List<Dropped<N>>()
-  for at, path in queries.shortest_paths(@links, numbering.numbered(@numbers, edges)) {
+  paths = queries.shortest_paths(@links, numbering.numbered(@numbers, edges))
+
+  // Each path is freed once it has been named, since all of them together can be huge.
+  for at, path in take paths {
     invariant dropped.size == at
     invariant every done, edge in edges[..at] {
       dropped[done].edge == edge and is_shortest_path(@edges, dropped[done].path, edge.0, edge.1)
