@@ -82,11 +82,11 @@ These hold for every graph, with or without loops. The claims are in leangraph.s
 - They're checked for nodes that are Ints, Texts, a variant and a record (proved.stet). Other types run the same code, but aren't proved here.
 - They assume the claims of Stet's standard library, and that memory and time don't run out. A Map or a Set has room for 2^32 - 1 entries, which limits the nodes and the edges.
 - They don't say which edges a loop keeps, which of several shortest paths you get, or which relation `difference_from` names.
-- A program that says `must not panic` can't call this package, since that check doesn't use the package's claims. `must only panic explicitly` works.
+- A program that says `must not panic` or `must terminate` can't be released with this package, since those checks don't use the package's claims. Write `claim never panics` or `claim terminates` on your own function that calls it. `must only panic explicitly` works too.
 
 **Only tested:** the wording of a failure's message, and speed, including how finely the nodes are ranked for a search to skip them. test/speed.stet allows 15 s for each of several trees and layered charts of 200,000 nodes or more. The times above were measured by hand.
 
 The tests also check the proved rules, in case a claim says the wrong thing.
 - tests/ compares the package with a plain model, on random graphs of up to 40 nodes, and on every graph of three nodes with every choice of pins.
 - test/large.stet reduces graphs of up to 200,000 nodes, with and without pins. A search that shares no code with the package checks every replacement path, and that the random graphs have no spare edge. The other shapes have a known answer.
-- test/importer.sh releases the example above in a new project, and checks what it prints.
+- test/importer.sh releases the example above in a new project, and checks what it prints. It also releases a program that claims its calls end and never panic.

@@ -18,3 +18,21 @@ stet release
 
 out/main > printed.txt
 block text | diff - printed.txt
+
+# The README offers these lines to a program that can't say `must not panic` or `must terminate`.
+cat > src/main.stet <<'END'
+must only panic explicitly
+
+import local/leangraph { Graph }
+
+fn is_lean(nodes: [Text], edges: [(Text, Text)]) -> Bool {
+  claim never panics
+  claim terminates
+
+  Graph<Text>.new(nodes, edges).reduce().dropped.is_empty()
+}
+
+fn main() { Console.print("{is_lean(["A", "B"], [("A", "B")])}") }
+END
+stet release
+test "$(out/main)" = true
