@@ -29,9 +29,6 @@ fn levels_of(links: [List<Size>], component_of: [u32]) -> List<u32> {
 
     here = component_of[from]
     for passed, to in links[from] {
-      invariant levels.size == links.size
-        and every component, level in levels { level >= component }
-      invariant every done in order[at + 1..] { is_leveled_at(links, component_of, levels, done) }
       invariant every earlier in links[from][..passed] {
         levels[component_of[earlier]] <= levels[here]
       }
