@@ -98,6 +98,17 @@ pub fn Search.find(edit self, links: [List<Size>], goal: Size) -> Bool {
   @positions[goal] is not none
 }
 
+// Carries the search to its end, and returns all that it has found, nearest first.
+pub fn Search.find_all(edit self, links: [List<Size>]) -> List<Size> {
+  while @expanded < @visits.size {
+    decreases @ranks.size - @expanded
+
+    @expand(links)
+  }
+
+  @visits.map(visit => visit.node)
+}
+
 // Returns the nodes from a start to `goal`, which has to have been found.
 pub fn Search.trail(self, goal: Size) -> List<Size> {
   proved require @has_found(goal)

@@ -39,7 +39,13 @@ pub fn thin(edit links: List<List<Size>>, pins: [List<Size>]) {
   }
 }
 
-fn thin_node(edit search: Search, edit links: List<List<Size>>, pins: [List<Size>], node: Size) {
+// Removes links from `node` alone, until each one that's left is needed, or is among `pins`.
+pub fn thin_node(
+  edit search: Search,
+  edit links: List<List<Size>>,
+  pins: [List<Size>],
+  node: Size,
+) {
   proved require is_ranked(links, search.ranks), node < links.size
   proved require pins.size == links.size, is_subset(edges_of(pins), edges_of(links))
   claim is_ranked(links, search.ranks)
