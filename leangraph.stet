@@ -7,6 +7,7 @@ pub module
 must terminate
 
 import ./src/adjacency { edges_of }
+import ./src/bridging
 import ./src/mirror
 import ./src/numbering
 import ./src/ordering { has_no_repeats, keeps_order, without_repeats }
@@ -54,6 +55,22 @@ pub data UnknownPin<N: Owned> { edge: (N, N) }
 UnknownPin<N: Owned + Shown> is Shown {
   fn text(self) -> Text {
     "the pinned edge from {@edge.0} to {@edge.1} isn't in the graph"
+  }
+}
+
+// A node was to be retired, but the graph doesn't have it.
+pub data UnknownRetiree<N: Owned> { node: N }
+
+UnknownRetiree<N: Owned + Shown> is Shown {
+  fn text(self) -> Text { "the node to retire, {@node}, isn't in the graph" }
+}
+
+// An edge was pinned, but `node`, which is one of its ends, was to be retired.
+pub data RetiredPin<N: Owned> { node: N, edge: (N, N) }
+
+RetiredPin<N: Owned + Shown> is Shown {
+  fn text(self) -> Text {
+    "the pinned edge from {@edge.0} to {@edge.1} has a retired end, {@node}"
   }
 }
 
@@ -188,6 +205,26 @@ pub fn Graph.thinned(self, pinned: [(N, N)] = []) -> Graph<N> fails UnknownPin<N
   Graph { ..self, edges, links: numbering.links_of(@numbers, edges) }
 }
 
+// Returns a lean graph of the nodes that aren't `retired`, in which they reach one another as they
+// do here. Its edges are those that it keeps, in their order, and then the bridges.
+pub fn Graph.after_retiring(self, retired: [N], pinned: [(N, N)] = []) -> Graph<N>
+    fails UnknownRetiree<N> | UnknownPin<N> | RetiredPin<N> {
+  for node in retired {
+    if not @numbers.has(node) { fail UnknownRetiree { node } }
+  }
+
+  gone = Set.of(retired)
+  all_edges = Set.of(@edges)
+  for edge in pinned {
+    if not all_edges.has(edge) { fail UnknownPin { edge } }
+    if gone.has(edge.0) { fail RetiredPin { node: edge.0, edge } }
+    if gone.has(edge.1) { fail RetiredPin { node: edge.1, edge } }
+  }
+
+  // Every bridge is needed already, so thinning drops only input edges.
+  @bridged(gone).thinned(pinned)
+}
+
 // Says whether the same nodes reach the same nodes in both graphs.
 pub fn Graph.is_equivalent_to(self, other: Graph<N>) -> Bool {
   claim never panics
@@ -232,6 +269,16 @@ fn Graph.find_unimplied(self, edges: [(N, N)]) -> (N, N)? {
   if queries.find_unreachable(@links, pairs) is some(at) { return edges[at] }
   proof reach.implied_reaches(@edges, edges)
   none
+}
+
+// Returns the remaining nodes, with all the edges between them and then the bridges that they need.
+fn Graph.bridged(self, gone: Set<N>) -> Graph<N> {
+  pairs = bridging.bridges_of(@links, @nodes.map(node => gone.has(node)))
+  bridges = pairs.map(((from, to)) => (@nodes[from], @nodes[to]))
+  edges = @edges.filter(((from, to)) => not gone.has(from) and not gone.has(to)) + bridges
+  (nodes, numbers) = numbering.number_nodes(@nodes.filter(node => not gone.has(node)))
+  links = numbering.links_of(numbers, edges)
+  Graph { nodes, edges, numbers, links }
 }
 
 fn Graph.replacements(self, edges: [(N, N)]) -> List<Dropped<N>> {

@@ -63,5 +63,22 @@ pub fn is_path(edges: [(Int, Int)], path: [Int], from: Int, to: Int) -> Bool {
   path.size >= 2 and path.first() == from and path.last() == to
 }
 
+// The edges with no retired end.
+pub fn edges_between_remaining(edges: [(Int, Int)], retired: [Int]) -> List<(Int, Int)> {
+  edges.filter(((from, to)) => not retired.has(from) and not retired.has(to))
+}
+
+// The fewest edges in a path from `from` to `to` whose inner nodes are all retired.
+pub fn detour_distance(edges: [(Int, Int)], retired: [Int], from: Int, to: Int) -> Int? {
+  var ends: List<Int> = [from]
+  for steps in 1..=retired.size + 1 {
+    next = edges.filter(edge => ends.has(edge.0)).map(edge => edge.1)
+    if next.has(to) { return steps }
+    ends = next.filter(node => retired.has(node))
+  }
+
+  none
+}
+
 // Every pair of which the first reaches the second.
 pub fn relations(edges: [(Int, Int)]) -> Set<(Int, Int)> { Set.of(distances(edges).keys()) }
