@@ -8,6 +8,7 @@ must terminate
 
 import ./src/adjacency { edges_of }
 import ./src/bridging
+import ./src/detours
 import ./src/mirror
 import ./src/numbering
 import ./src/ordering { has_no_repeats, keeps_order, without_repeats }
@@ -36,6 +37,18 @@ pub data Reduction<N: Key + Copy + Owned> { graph: Graph<N>, dropped: List<Dropp
 
 // `path` is a shortest way from `edge.0` to `edge.1` along the kept edges, and includes both ends.
 pub data Dropped<N: Owned> { edge: (N, N), path: List<N> }
+
+// A lean graph of the remaining nodes, the edges that it adds, and those between remaining nodes
+// that it does without.
+pub data Retirement<N: Key + Copy + Owned> {
+  graph: Graph<N>,
+  bridges: List<Bridge<N>>,
+  dropped: List<Dropped<N>>,
+}
+
+// An edge that the input lacks. `path` is a shortest way from `edge.0` to `edge.1` in the input
+// whose inner nodes are all retired, and includes both ends.
+pub data Bridge<N: Owned> { edge: (N, N), path: List<N> }
 
 // A `(from, to)` pair of which `from` reaches `to` in just one of two graphs.
 pub type Difference<N: Owned> = only_here(N, N) | only_in_other(N, N)
@@ -205,8 +218,21 @@ pub fn Graph.thinned(self, pinned: [(N, N)] = []) -> Graph<N> fails UnknownPin<N
   Graph { ..self, edges, links: numbering.links_of(@numbers, edges) }
 }
 
-// Returns a lean graph of the nodes that aren't `retired`, in which they reach one another as they
-// do here. Its edges are those that it keeps, in their order, and then the bridges.
+// Removes the `retired` nodes, adds the bridges that keep the relations which ran through them, and
+// drops the redundant edges that aren't `pinned`. It gives a path for each bridge and dropped edge.
+pub fn Graph.retire(self, retired: [N], pinned: [(N, N)] = []) -> Retirement<N>
+    fails UnknownRetiree<N> | UnknownPin<N> | RetiredPin<N> {
+  graph = @after_retiring(retired, pinned)
+  gone = Set.of(retired)
+  all_edges = Set.of(@edges)
+  kept = Set.of(graph.edges)
+  bridges = @bridges_for(gone, graph.edges.filter(edge => not all_edges.has(edge)))
+  dropped = graph.replacements(@edges_avoiding(gone).filter(edge => not kept.has(edge)))
+  Retirement { graph, bridges, dropped }
+}
+
+// Returns just the graph that `retire` would, without the time and memory for the paths. Its edges
+// are those that it keeps, in their order, and then the bridges.
 pub fn Graph.after_retiring(self, retired: [N], pinned: [(N, N)] = []) -> Graph<N>
     fails UnknownRetiree<N> | UnknownPin<N> | RetiredPin<N> {
   for node in retired {
@@ -273,12 +299,31 @@ fn Graph.find_unimplied(self, edges: [(N, N)]) -> (N, N)? {
 
 // Returns the remaining nodes, with all the edges between them and then the bridges that they need.
 fn Graph.bridged(self, gone: Set<N>) -> Graph<N> {
-  pairs = bridging.bridges_of(@links, @nodes.map(node => gone.has(node)))
+  pairs = bridging.bridges_of(@links, @marks_for(gone))
   bridges = pairs.map(((from, to)) => (@nodes[from], @nodes[to]))
-  edges = @edges.filter(((from, to)) => not gone.has(from) and not gone.has(to)) + bridges
+  edges = @edges_avoiding(gone) + bridges
   (nodes, numbers) = numbering.number_nodes(@nodes.filter(node => not gone.has(node)))
   links = numbering.links_of(numbers, edges)
   Graph { nodes, edges, numbers, links }
+}
+
+fn Graph.edges_avoiding(self, gone: Set<N>) -> List<(N, N)> {
+  @edges.filter(((from, to)) => not gone.has(from) and not gone.has(to))
+}
+
+// Says for each node, by its number, whether it's `gone`.
+fn Graph.marks_for(self, gone: Set<N>) -> List<Bool> { @nodes.map(node => gone.has(node)) }
+
+fn Graph.bridges_for(self, gone: Set<N>, edges: [(N, N)]) -> List<Bridge<N>> {
+  var bridges = List<Bridge<N>>()
+  paths = detours.shortest_detours(@links, @marks_for(gone), numbering.numbered(@numbers, edges))
+
+  // As in `replacements`, each path is freed once it has been named.
+  for at, path in take paths {
+    bridges.push(Bridge { edge: edges[at], path: path.map(number => @nodes[number]) })
+  }
+
+  bridges
 }
 
 fn Graph.replacements(self, edges: [(N, N)]) -> List<Dropped<N>> {

@@ -1,16 +1,19 @@
 // The rules of retiring, judged by the plain model.
 
-import leangraph { Graph }
+import leangraph { Bridge, Dropped, Graph }
 import random
 import ./model { Node, NodeCount }
 
 fn expect_rules(nodes: [Int], edges: [(Int, Int)], retired: [Int], pinned: [(Int, Int)]) {
   graph = Graph<Int>.new(nodes, edges)
-  lean = graph.after_retiring(retired, pinned)
+  retirement = graph.retire(retired, pinned)
+  lean = retirement.graph
   direct = model.edges_between_remaining(graph.edges, retired)
   relations = Set.of(model.edges_between_remaining(model.relations(edges).keys(), retired))
   bridges = lean.edges.filter(edge => not edges.has(edge))
 
+  alone = graph.after_retiring(retired, pinned)
+  expect alone.nodes == lean.nodes and alone.edges == lean.edges
   expect lean.nodes == nodes.filter(node => not retired.has(node))
   expect model.relations(lean.edges) == relations
   expect lean.edges == direct.filter(edge => lean.edges.has(edge)) + bridges
@@ -21,9 +24,19 @@ fn expect_rules(nodes: [Int], edges: [(Int, Int)], retired: [Int], pinned: [(Int
     expect pinned.has(edge) or relations_without(lean.edges, edge) != relations
   }
 
-  for bridge in bridges {
-    expect model.detour_distance(edges, retired, bridge.0, bridge.1) is not none
-    expect relations_without(direct + bridges, bridge) != relations
+  expect retirement.bridges.map(bridge => bridge.edge) == bridges
+  for Bridge { edge, path } in retirement.bridges {
+    expect relations_without(direct + bridges, edge) != relations
+    expect model.is_path(edges, path, edge.0, edge.1)
+    expect path[1..path.size - 1].all(node => retired.has(node))
+    expect model.detour_distance(edges, retired, edge.0, edge.1) == path.size - 1
+  }
+
+  distances = model.distances(lean.edges)
+  expect retirement.dropped.map(dropped => dropped.edge)
+    == direct.filter(edge => not lean.edges.has(edge))
+  for Dropped { edge, path } in retirement.dropped {
+    expect model.is_path(lean.edges, path, edge.0, edge.1) and path.size - 1 == distances[edge]
   }
 }
 
@@ -78,8 +91,9 @@ fn has_bit(bits: Int, place: Int) -> Bool { bits / 2.pow(place) % 2 == 1 }
 
 test "retiring nothing is reducing" (node_count: NodeCount, seed: u32) {
   Request { graph, pinned, .. } = request(node_count, seed)
-  lean = graph.after_retiring([], pinned)
-  expect lean.nodes == graph.nodes and lean.edges == graph.thinned(pinned).edges
+  (retirement, reduction) = (graph.retire([], pinned), graph.reduce(pinned))
+  expect retirement.graph.nodes == graph.nodes and retirement.graph.edges == reduction.graph.edges
+  expect retirement.dropped == reduction.dropped and retirement.bridges == []
 }
 
 test "repeats and order among the retired nodes or the pins change nothing" (
@@ -87,8 +101,10 @@ test "repeats and order among the retired nodes or the pins change nothing" (
   seed: u32,
 ) {
   Request { graph, retired, pinned } = request(node_count, seed)
-  expect graph.after_retiring(retired.reversed() + retired, pinned.reversed() + pinned).edges
-    == graph.after_retiring(retired, pinned).edges
+  first = graph.retire(retired, pinned)
+  second = graph.retire(retired.reversed() + retired, pinned.reversed() + pinned)
+  expect first.graph.nodes == second.graph.nodes and first.graph.edges == second.graph.edges
+  expect first.bridges == second.bridges and first.dropped == second.dropped
 }
 
 test "the result answers as a graph that's built from its nodes and edges does" (
