@@ -1,6 +1,7 @@
-// Reduces large graphs of several shapes, checks the answers and prints how long each took.
+// Reduces large graphs of several shapes, and retires some of their nodes. It checks the answers
+// and prints how long each took.
 
-import leangraph { Graph }
+import leangraph { Graph, Retirement }
 import random
 import ./support/judge { Sample }
 import ./support/plain { Edge, PlainGraph }
@@ -104,7 +105,41 @@ fn check_comparisons(graph: Graph<Int>, lean: Graph<Int>, pinned: [Edge]) {
   }
 }
 
+// Retires `count` random nodes, with those of the sample's pins that have no retired end.
+fn run_retiring(shape: Str, sample: Sample, count: Size) {
+  nodes = List.filled_by(sample.node_count, node => node)
+  var rng = random.new(4), retired = copy nodes
+  rng.shuffle(edit retired)
+  retired.truncate(count)
+  gone = Set.of(retired)
+  pinned = sample.pinned.filter(((from, to)) => not gone.has(from) and not gone.has(to))
+
+  start = Clock.monotonic()
+  graph = Graph<Int>.new(nodes, sample.edges)
+  Retirement { graph: lean, bridges, dropped } = graph.retire(retired, pinned)
+  elapsed = Clock.monotonic() - start
+
+  Console.print(
+    "{shape}: retired {count} of {nodes.size} nodes, with {bridges.size} bridges, "
+      + "in {elapsed.ms()} ms"
+  )
+  if lean.nodes != nodes.filter(node => not gone.has(node)) { fail WrongAnswer.nodes }
+  request = Sample { node_count: sample.node_count, edges: sample.edges, pinned }
+  judge.check_retirement(request, retired, lean.edges, bridges, dropped)
+  if graph.after_retiring(retired, pinned).edges != lean.edges { fail WrongAnswer.thinned }
+}
+
 fn main() {
+  for (shape, sample) in [
+    ("random, no loops", without_loops(tangle(5_000, 25_000))),
+    ("random, with loops", tangle(2_000, 5_000)),
+    ("grid", grid(50)),
+  ] {
+    for count in [10, sample.node_count / 3, sample.node_count - 200] {
+      run_retiring(shape, with_pins(sample), count)
+    }
+  }
+
   run("star", star(200_000))
   run("ring", ring(200_000))
   for (shape, sample) in [

@@ -1,13 +1,16 @@
-// Checks that large charts of ordinary shapes are reduced in a time that's in step with their size.
+// Checks that large charts of ordinary shapes are reduced in a time that's in step with their size,
+// and that a few of their nodes can be retired as quickly, or all but a few hundred.
 //
-// Each takes a second or less. The limit leaves room for a slow, busy machine, but not for a
+// Each takes a second or two at most. The limit leaves room for a slow, busy machine, but not for a
 // search of the whole chart from each of its nodes, which can take minutes.
 
-import leangraph { Graph }
+import leangraph { Bridge, Graph, Retirement }
 import random
+import ./support/judge { Sample }
 import ./support/plain { Edge }
 
 const time_limit = 15s
+const retiring_time_limit = 10s
 
 type Fault = too_slow | wrong_answer
 
@@ -84,6 +87,49 @@ fn run_in_each_order(edit rng: random.Rng, shape: Str, chart: Chart) {
   run("{shape}, shuffled", shuffled(edit rng, chart))
 }
 
+fn timed_retirement(shape: Str, chart: Chart, retired: [Int]) -> Retirement<Int> {
+  start = Clock.monotonic()
+  retirement = Graph<Int>.new(chart.nodes, chart.edges).retire(retired)
+  elapsed = Clock.monotonic() - start
+
+  Console.print("{shape}: retired {retired.size} of {chart.nodes.size} nodes, {elapsed.ms()} ms")
+  if elapsed > retiring_time_limit { fail Fault.too_slow }
+  retirement
+}
+
+fn retire_few_and_most(edit rng: random.Rng, shape: Str, chart: Chart) {
+  var nodes = copy chart.nodes
+  rng.shuffle(edit nodes)
+  for retired in [nodes[..10], nodes[300..]] {
+    Retirement { graph, bridges, dropped } = timed_retirement(shape, chart, retired)
+
+    // Trying each kept edge would take too long here. large.stet does that on smaller graphs.
+    sample = Sample { node_count: nodes.size, edges: copy chart.edges, needed: graph.edges }
+    judge.check_retirement(sample, retired, graph.edges, bridges, dropped)
+  }
+}
+
+fn retire_from_chain() {
+  nodes = List.filled_by(200_000, at => at + 1)
+  chain = Chart { nodes, edges: nodes[1..].map(node => (node - 1, node)) }
+
+  evens = nodes.filter(node => node % 2 == 0)
+  hops = evens[..99_999].map(node => bridge_by([node - 1, node, node + 1]))
+  check_chain(timed_retirement("chain", chain, evens), [], hops)
+  check_chain(timed_retirement("chain", chain, nodes[1..199_999]), [], [bridge_by(nodes)])
+  check_chain(timed_retirement("chain", chain, [2]), chain.edges[2..], [bridge_by([1, 2, 3])])
+}
+
+fn bridge_by(path: [Int]) -> Bridge<Int> { Bridge { edge: (path[0], path[path.size - 1]), path } }
+
+fn check_chain(retirement: Retirement<Int>, kept: [Edge], bridges: [Bridge<Int>]) {
+  if retirement.graph.edges != kept + bridges.map(bridge => bridge.edge)
+      or retirement.bridges != bridges
+      or not retirement.dropped.is_empty() {
+    fail Fault.wrong_answer
+  }
+}
+
 fn main() {
   var rng = random.new(1)
   for (width, required_count) in [(2, 2), (3, 2), (8, 3), (50, 3)] {
@@ -94,4 +140,9 @@ fn main() {
   run_in_each_order(edit rng, "electives", electives(100_000))
   run_in_each_order(edit rng, "tracks", tracks(100_000))
   run("shared library", shared_library(100_000))
+
+  retire_from_chain()
+  retire_few_and_most(edit rng, "terms of 50", terms(edit rng, 200_000, 50, 3))
+  retire_few_and_most(edit rng, "electives", electives(100_000))
+  retire_few_and_most(edit rng, "tracks", tracks(100_000))
 }

@@ -1,7 +1,7 @@
 // Judges the answers for a large graph by the rules in NOTES.md, without asking the package whether
 // they're right.
 
-import leangraph { Dropped }
+import leangraph { Bridge, Dropped }
 import ./plain { Edge, PlainGraph }
 
 pub data Sample {
@@ -20,6 +20,8 @@ pub type Fault =
   | spare_edge(Edge)
   | not_a_path(Edge)
   | not_shortest(Edge)
+  | wrong_bridge_list
+  | lost_relation(Edge)
 
 // Reachability is unchanged if the kept edges come from the input, and each of the others has a
 // path.
@@ -47,12 +49,55 @@ pub fn check_reduction(sample: Sample, kept: [Edge], dropped: [Dropped<Int>]) fa
   }
 }
 
+// The result has to be a reduction of the edges between the remaining nodes, with the bridges.
+pub fn check_retirement(
+  sample: Sample,
+  retired: [Int],
+  kept: [Edge],
+  bridges: [Bridge<Int>],
+  dropped: [Dropped<Int>],
+) fails Fault {
+  var is_retired = List.filled(sample.node_count, false)
+  for node in retired { is_retired[node] = true }
+
+  given = Set.of(sample.edges)
+  added = bridges.map(bridge => bridge.edge)
+  if added != Set.of(added).keys().sorted() or added.any(edge => given.has(edge)) {
+    fail :wrong_bridge_list
+  }
+
+  joined = sample.edges.filter(((from, to)) => not is_retired[from] and not is_retired[to]) + added
+  check_reduction(Sample { ..sample, edges: joined }, kept, dropped)
+
+  var input = PlainGraph.new(sample.node_count, sample.edges)
+  var with_bridges = PlainGraph.new(sample.node_count, joined)
+  for Bridge { edge, path } in bridges {
+    check_steps(given, edge, path)
+    if is_retired[edge.0] or path[1..path.size - 1].any(node => not is_retired[node]) {
+      fail :not_a_path(edge)
+    }
+
+    if input.exits(edge.0, is_retired).get(edge.1) != path.size - 1 { fail :not_shortest(edge) }
+    if with_bridges.distance(edge.0, edge.1, avoided: edge) is not none { fail :spare_edge(edge) }
+  }
+
+  for from in 0..sample.node_count {
+    if is_retired[from] { continue }
+    for to, _ in input.exits(from, is_retired) {
+      if with_bridges.distance(from, to) is none { fail :lost_relation((from, to)) }
+    }
+  }
+}
+
 // Checks that `path` is a shortest one between `ends`, in `graph`, whose edges are `edges`.
 pub fn check_path(edit graph: PlainGraph, edges: Set<Edge>, ends: Edge, path: [Int]) fails Fault {
+  check_steps(edges, ends, path)
+  if graph.distance(ends.0, ends.1) != path.size - 1 { fail :not_shortest(ends) }
+}
+
+fn check_steps(edges: Set<Edge>, ends: Edge, path: [Int]) fails Fault {
   if path.first() != ends.0 or path.last() != ends.1 { fail :not_a_path(ends) }
   for step in 1..path.size {
     if not edges.has((path[step - 1], path[step])) { fail :not_a_path(ends) }
   }
-
-  if graph.distance(ends.0, ends.1) != path.size - 1 { fail :not_shortest(ends) }
 }

@@ -33,3 +33,24 @@ test "a shortcut has to stay if it's pinned, and go if it isn't" {
   expect check_reduction(pinned, sample.edges, []) succeeds
   expect check_reduction(pinned, ways, shortcut_by([0, 4, 3])) fails :lost_pin((0, 3))
 }
+
+// Judges bridges with these paths, as the only change that retiring makes to `ways`.
+fn check_bridges(retired: [Int], paths: [List<Int>]) {
+  bridges = paths.map(path => Bridge<Int> { edge: (path[0], path[path.size - 1]), path })
+  kept = ways.filter(((from, to)) => not retired.has(from) and not retired.has(to))
+    + bridges.map(bridge => bridge.edge)
+  check_retirement(Sample { node_count: 5, edges: ways }, retired, kept, bridges, [])
+}
+
+test "a bridge's path has to be a shortest one, through retired nodes" {
+  expect check_bridges([1, 2, 4], [[0, 4, 3]]) succeeds
+  expect check_bridges([1, 2, 4], [[0, 1, 2, 3]]) fails :not_shortest(_)
+  expect check_bridges([1, 2, 4], [[0, 2, 3]]) fails :not_a_path(_)
+  expect check_bridges([1, 4], [[0, 1, 2, 3]]) fails :not_a_path(_)
+}
+
+test "there have to be just enough bridges, each listed once" {
+  expect check_bridges([1, 2, 4], []) fails :lost_relation((0, 3))
+  expect check_bridges([1, 2, 4], [[0, 4, 3], [0, 4, 3]]) fails :wrong_bridge_list
+  expect check_bridges([4], [[0, 4, 3]]) fails :spare_edge((0, 3))
+}

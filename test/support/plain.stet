@@ -34,6 +34,23 @@ pub fn PlainGraph.distance(edit self, from: Int, to: Int, avoided: Edge? = none)
   none
 }
 
+// For each remaining node that `from` reaches through retired ones alone, the fewest edges needed.
+pub fn PlainGraph.exits(edit self, from: Int, is_retired: [Bool]) -> Map<Int, Int> {
+  @search_count += 1
+  var queue: List<(Int, Int)> = [(from, 0)], at = 0, exits = Map<Int, Int>()
+  while queue.get(at) is some((node, steps)) {
+    for next in @targets[node] {
+      if @met_by[next] == @search_count { continue }
+      @met_by[next] = @search_count
+      if is_retired[next] { queue.push((next, steps + 1)) } else { exits[next] = steps + 1 }
+    }
+
+    at += 1
+  }
+
+  exits
+}
+
 test "a distance counts edges, and can be asked for again without one of them" {
   var graph = PlainGraph.new(4, [(0, 1), (1, 2), (0, 2), (2, 0), (2, 3)])
   expect graph.distance(0, 3) == 2
