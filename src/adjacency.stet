@@ -29,6 +29,27 @@ spec fn edges_up_to(links: [List<Size>], last: Size) -> List<(Size, Size)> {
   if last < links.size { earlier + links[last].map(to => (last, to)) } else { earlier }
 }
 
+// The nodes whose mark is true.
+pub spec fn marked(marks: [Bool]) -> List<Size> {
+  opaque
+
+  claim every node: Size { result.has(node) == (node < marks.size and marks[node]) }
+
+  marked_up_to(marks, 1 << 56)
+}
+
+spec fn marked_up_to(marks: [Bool], last: Size) -> List<Size> {
+  opaque
+
+  decreases last
+  claim every node: Size {
+    result.has(node) == (node <= last and node < marks.size and marks[node])
+  }
+
+  earlier: List<Size> = if last == 0 { [] } else { marked_up_to(marks, last - 1) }
+  if last < marks.size and marks[last] { earlier + [last] } else { earlier }
+}
+
 pub spec fn are_below(nodes: [Size], node_count: Int) -> Bool {
   every node in nodes { node < node_count }
 }

@@ -87,7 +87,7 @@ fn find_path(edit search: Search, links: [List<Size>], source: Size, goal: Size)
 
   proof adjacency.reaches_by_targets(links, source, goal)
   if not search.find(links, goal) { return none }
-  proof found_by_fewest_links(search, links, source, goal)
+  proof found_by_fewest_links(search, links, edges_of(links), source, goal)
   [source] + search.trail(goal)
 }
 

@@ -100,10 +100,24 @@ pub fn Search.find(edit self, links: [List<Size>], goal: Size) -> Bool {
 
 // Carries the search to its end, and returns all that it has found, nearest first.
 pub fn Search.find_all(edit self, links: [List<Size>]) -> List<Size> {
+  proved require @is_search_of(links), @floor == rank.lowest
+  claim @ranks == old @ranks and are_below(result, @ranks.size)
+  claim every node: Size { result.has(node) == covers(links, old @starts, node) }
+
   while @expanded < @visits.size {
+    invariant @is_search_of(links) and @has_settings_of(old self)
     decreases @ranks.size - @expanded
 
+    proof pigeonhole_in_range(@visits, visit => visit.node, 0, @ranks.size)
     @expand(links)
+  }
+
+  prove every node: Size { @has_found(node) == covers(links, @starts, node) } by {
+    if node < @positions.size and @positions[node] is some(at) {
+      found_is_covered(self, links, at)
+    } else {
+      missed_is_not_covered(self, links, node)
+    }
   }
 
   @visits.map(visit => visit.node)

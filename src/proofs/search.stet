@@ -29,20 +29,29 @@ spec fn level_of(search: Search, limit: Int, node: Size) -> Int {
 }
 
 // No link climbs more than one level, so no path gets to `goal` sooner than the search did.
-pub proof fn found_by_fewest_links(search: Search, links: [List<Size>], source: Size, goal: Size) {
+pub proof fn found_by_fewest_links(
+  search: Search,
+  links: [List<Size>],
+  edges: [(Size, Size)],
+  source: Size,
+  goal: Size,
+) {
   require search.is_search_of(links), search.is_layered(links), search.has_found(goal)
-  require source < links.size, search.starts == links[source]
-  claim reach.no_path_is_shorter(edges_of(links), source, goal, search.depth_of(goal) + 2)
+  require every edge in edges {
+    if edge.0 == source { search.starts.has(edge.1) } else { has_link(links, edge.0, edge.1) }
+  }
+
+  claim reach.no_path_is_shorter(edges, source, goal, search.depth_of(goal) + 2)
 
   limit = search.depth_of(goal)
 
   // A link from an expanded node has been followed, and any other node is at most one level short
   // of the limit. One that ranks too low to matter only links to others like it.
-  prove every edge in edges_of(links) {
+  prove every edge in edges {
     level_of(search, limit, edge.1) <= level_of(search, limit, edge.0) + 1
   } by {
-    prove has_link(links, edge.0, edge.1)
+    prove search.starts.has(edge.1) or has_link(links, edge.0, edge.1)
   }
 
-  reach.climbs_slowly(edges_of(links), node => level_of(search, limit, node), source, goal)
+  reach.climbs_slowly(edges, node => level_of(search, limit, node), source, goal)
 }

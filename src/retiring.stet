@@ -1,0 +1,146 @@
+// What it means to bridge over retired nodes, and the lemmas that follow. The claims about retiring
+// are written in these terms. Nothing here is compiled.
+//
+// An importer's prover repeats these proofs for its own type of node, so they spell out more steps
+// than the types here need.
+
+import ./reach { Walk, is_path, reaches }
+
+// Whether `path` leads from `from` to `to`, and all of its inner nodes are retired.
+pub spec fn is_detour<N: Equal + Copy>(
+  edges: [(N, N)],
+  retired: [N],
+  path: [N],
+  from: N,
+  to: N,
+) -> Bool {
+  is_path(edges, path, from, to) and every step in 1..path.size - 1 { retired.has(path[step]) }
+}
+
+pub spec fn has_detour<N: Equal + Copy>(edges: [(N, N)], retired: [N], from: N, to: N) -> Bool {
+  opaque
+
+  any walk: Walk<N> { is_detour(edges, retired, walk.nodes, from, to) }
+}
+
+// Whether `path` is a detour from `from` to `to`, and no other has fewer edges.
+pub spec fn is_shortest_detour<N: Equal + Copy>(
+  edges: [(N, N)],
+  retired: [N],
+  path: [N],
+  from: N,
+  to: N,
+) -> Bool {
+  is_detour(edges, retired, path, from, to)
+    and no_detour_is_shorter(edges, retired, from, to, path.size)
+}
+
+// Whether every detour from `from` to `to` lists at least `size` nodes.
+pub spec fn no_detour_is_shorter<N: Equal + Copy>(
+  edges: [(N, N)],
+  retired: [N],
+  from: N,
+  to: N,
+  size: Int,
+) -> Bool {
+  opaque
+
+  every walk: Walk<N> {
+    if is_detour(edges, retired, walk.nodes, from, to) { walk.nodes.size >= size }
+  }
+}
+
+pub proof fn walk_is_detour<N: Equal + Copy>(
+  edges: [(N, N)],
+  retired: [N],
+  walk: Walk<N>,
+  from: N,
+  to: N,
+) {
+  require is_detour(edges, retired, walk.nodes, from, to)
+  claim has_detour(edges, retired, from, to)
+}
+
+pub proof fn detour_is_no_shorter<N: Equal + Copy>(
+  edges: [(N, N)],
+  retired: [N],
+  walk: Walk<N>,
+  from: N,
+  to: N,
+  size: Int,
+) {
+  require is_detour(edges, retired, walk.nodes, from, to)
+  require no_detour_is_shorter(edges, retired, from, to, size)
+  claim walk.nodes.size >= size
+}
+
+pub proof fn edge_is_detour<N: Equal + Copy>(edges: [(N, N)], retired: [N], from: N, to: N) {
+  require edges.has((from, to))
+  claim has_detour(edges, retired, from, to)
+
+  walk_is_detour(edges, retired, Walk { nodes: [from, to] }, from, to)
+}
+
+pub proof fn detour_extends<N: Equal + Copy>(
+  edges: [(N, N)],
+  retired: [N],
+  from: N,
+  middle: N,
+  to: N,
+) {
+  require has_detour(edges, retired, from, middle), retired.has(middle), edges.has((middle, to))
+  claim has_detour(edges, retired, from, to)
+
+  prove every walk: Walk<N> {
+    if is_detour(edges, retired, walk.nodes, from, middle) { has_detour(edges, retired, from, to) }
+  } by {
+    walk_is_detour(edges, retired, Walk { nodes: walk.nodes + [to] }, from, to)
+  }
+}
+
+// Whether `others` has each of `edges` that a detour from `from` could use.
+pub spec fn has_detours_of<N: Equal + Copy>(
+  others: [(N, N)],
+  edges: [(N, N)],
+  retired: [N],
+  from: N,
+) -> Bool {
+  every edge in edges {
+    if edge.0 == from or retired.has(edge.0) { others.has(edge) }
+  }
+}
+
+pub proof fn detour_is_path<N: Equal + Copy>(
+  edges: [(N, N)],
+  retired: [N],
+  others: [(N, N)],
+  path: [N],
+  from: N,
+  to: N,
+) {
+  require is_detour(edges, retired, path, from, to), has_detours_of(others, edges, retired, from)
+  claim is_path(others, path, from, to)
+
+  prove every step in 1..path.size { others.has((path[step - 1], path[step])) } by {
+    prove edges.has((path[step - 1], path[step]))
+    prove step == 1 or retired.has(path[step - 1])
+  }
+}
+
+pub proof fn detour_reaches<N: Equal + Copy>(
+  edges: [(N, N)],
+  retired: [N],
+  others: [(N, N)],
+  from: N,
+  to: N,
+) {
+  require has_detour(edges, retired, from, to), has_detours_of(others, edges, retired, from)
+  claim reaches(others, from, to)
+
+  prove every walk: Walk<N> {
+    if is_detour(edges, retired, walk.nodes, from, to) { reaches(others, from, to) }
+  } by {
+    detour_is_path(edges, retired, others, walk.nodes, from, to)
+    reach.path_reaches(others, walk.nodes, from, to)
+  }
+}
