@@ -31,3 +31,10 @@ pub spec fn without_repeats<T: Equal + Copy>(items: [T]) -> List<T> {
 pub spec fn keeps_order<T: Equal + Copy>(part: [T], whole: [T]) -> Bool {
   part == whole.filter(item => part.has(item))
 }
+
+// Whether the pairs are sorted by their first number and then their second, and none is repeated.
+pub spec fn is_rising(pairs: [(Size, Size)]) -> Bool {
+  every later in 0..pairs.size {
+    every earlier in 0..later { pairs[earlier] < pairs[later] }
+  }
+}

@@ -3,6 +3,7 @@
 
 import ./adjacency { is_ranked }
 import ./components { can_rank, is_descending }
+import ./ordering { has_no_repeats }
 import ./rank { Rank }
 
 pub fn ranks_of(links: [List<Size>]) -> List<Rank> {
@@ -44,6 +45,7 @@ fn levels_of(links: [List<Size>], component_of: [u32]) -> List<u32> {
 // Returns every node, from the lowest component to the highest.
 pub fn lowest_first(component_of: [u32]) -> List<Size> {
   claim every node: Size { result.has(node) == (node < component_of.size) }
+  claim has_no_repeats(result)
   claim every later in 0..result.size {
     every earlier in 0..later { component_of[result[earlier]] <= component_of[result[later]] }
   }

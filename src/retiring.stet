@@ -4,7 +4,7 @@
 // An importer's prover repeats these proofs for its own type of node, so they spell out more steps
 // than the types here need.
 
-import ./reach { Walk, is_path, reaches }
+import ./reach { Walk, is_needed, is_path, reaches }
 
 // Whether `path` leads from `from` to `to`, and all of its inner nodes are retired.
 pub spec fn is_detour<N: Equal + Copy>(
@@ -47,6 +47,45 @@ pub spec fn no_detour_is_shorter<N: Equal + Copy>(
 
   every walk: Walk<N> {
     if is_detour(edges, retired, walk.nodes, from, to) { walk.nodes.size >= size }
+  }
+}
+
+// The edges with no retired end, in their order.
+pub spec fn avoiding<N: Equal + Copy>(edges: [(N, N)], retired: [N]) -> List<(N, N)> {
+  opaque
+
+  claim every edge: (N, N) {
+    result.has(edge) == (edges.has(edge) and not retired.has(edge.0) and not retired.has(edge.1))
+  }
+
+  edges.filter(edge => not retired.has(edge.0) and not retired.has(edge.1))
+}
+
+// Whether the remaining nodes reach one another along `edges` just as they do along `others`.
+pub spec fn same_among_remaining<N: Equal + Copy>(
+  edges: [(N, N)],
+  others: [(N, N)],
+  retired: [N],
+) -> Bool {
+  every from: N, to: N {
+    retired.has(from) or retired.has(to) or reaches(edges, from, to) == reaches(others, from, to)
+  }
+}
+
+// Whether `edge` is missing from `edges`, and joins two remaining nodes that a detour joins.
+pub spec fn is_bridge<N: Equal + Copy>(edges: [(N, N)], retired: [N], edge: (N, N)) -> Bool {
+  not edges.has(edge)
+    and not retired.has(edge.0)
+    and not retired.has(edge.1)
+    and has_detour(edges, retired, edge.0, edge.1)
+}
+
+// Whether `bridges`, together with all the edges between remaining nodes, keep those nodes'
+// relations, and none of the bridges could be spared.
+pub spec fn is_bridging<N: Equal + Copy>(bridges: [(N, N)], edges: [(N, N)], retired: [N]) -> Bool {
+  joined = avoiding(edges, retired) + bridges
+  same_among_remaining(joined, edges, retired) and every bridge in bridges {
+    is_bridge(edges, retired, bridge) and is_needed(joined, bridge)
   }
 }
 

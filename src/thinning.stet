@@ -48,8 +48,9 @@ pub fn thin_node(
 ) {
   proved require is_ranked(links, search.ranks), node < links.size
   proved require pins.size == links.size, is_subset(edges_of(pins), edges_of(links))
-  claim is_ranked(links, search.ranks)
+  claim is_ranked(links, search.ranks) and search.ranks == old search.ranks
   claim is_thinning(old links, pins, links) and is_thin_at(links, pins, node)
+  claim links == (old links).with_item_at(node, links[node])
 
   prove every to in pins[node] { links[node].has(to) } by { prove edges_of(pins).has((node, to)) }
   targets = replace(edit links[node], [])
@@ -112,4 +113,11 @@ pub spec fn is_thinning(links: [List<Size>], pins: [List<Size>], kept: [List<Siz
     and is_subset(edges_of(pins), edges_of(kept))
     and is_subset(edges_of(kept), edges_of(links))
     and implies(edges_of(kept), edges_of(links))
+}
+
+// Whether each link from `node` is pinned or needed.
+pub spec fn is_thin_at(links: [List<Size>], pins: [List<Size>], node: Size) -> Bool {
+  every edge in edges_of(links) {
+    edge.0 != node or edges_of(pins).has(edge) or is_needed(edges_of(links), edge)
+  }
 }

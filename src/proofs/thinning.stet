@@ -1,12 +1,5 @@
 part of thinning
 
-// Whether each link from `node` is pinned or needed.
-spec fn is_thin_at(links: [List<Size>], pins: [List<Size>], node: Size) -> Bool {
-  every edge in edges_of(links) {
-    edge.0 != node or edges_of(pins).has(edge) or is_needed(edges_of(links), edge)
-  }
-}
-
 // Whether no other target reaches `target`.
 spec fn is_lone(links: [List<Size>], targets: [Size], target: Size) -> Bool {
   every other in targets {
