@@ -6,7 +6,7 @@ pub module
 
 must terminate
 
-import ./src/adjacency { edges_of }
+import ./src/adjacency { edges_of, marked }
 import ./src/bridging
 import ./src/detours
 import ./src/mirror
@@ -14,6 +14,7 @@ import ./src/numbering
 import ./src/ordering { has_no_repeats, keeps_order, without_repeats }
 import ./src/queries
 import ./src/reach { is_needed, is_shortest_path, is_subset, reaches, same_reachability }
+import ./src/retiring { added_to, avoiding, has_detour, is_bridging, is_shortest_detour }
 import ./src/thinning
 
 // A directed graph, which may have loops. It lists each node and each edge once, in the order that
@@ -222,12 +223,51 @@ pub fn Graph.thinned(self, pinned: [(N, N)] = []) -> Graph<N> fails UnknownPin<N
 // drops the redundant edges that aren't `pinned`. It gives a path for each bridge and dropped edge.
 pub fn Graph.retire(self, retired: [N], pinned: [(N, N)] = []) -> Retirement<N>
     fails UnknownRetiree<N> | UnknownPin<N> | RetiredPin<N> {
+  claim never panics
+  claim succeeds == (is_subset(retired, @nodes) and is_subset(pinned, avoiding(@edges, retired)))
+  claim if fails failure {
+    match failure {
+      UnknownRetiree(unknown) => retired.first_where(node => not @nodes.has(node)) == unknown.node
+      UnknownPin(unknown) => @fails_on_pin(retired, pinned, unknown.edge, none)
+      RetiredPin(pin) => @fails_on_pin(retired, pinned, pin.edge, pin.node)
+    }
+  }
+
+  claim if succeeds { result.graph.is_retirement_of(self, retired, pinned) }
+  claim if succeeds { identical(result.graph, @after_retiring(retired, pinned)) }
+
+  // Each edge that the input lacks is listed once, in its order.
+  claim if succeeds {
+    result.bridges.map(bridge => bridge.edge) == added_to(@edges, result.graph.edges)
+  }
+
+  claim if succeeds {
+    every bridge in result.bridges {
+      is_shortest_detour(@edges, retired, bridge.path, bridge.edge.0, bridge.edge.1)
+    }
+  }
+
+  // So is each edge between remaining nodes that isn't kept.
+  claim if succeeds {
+    result.dropped.map(dropped => dropped.edge)
+      == avoiding(@edges, retired).filter(edge => not result.graph.edges.has(edge))
+  }
+
+  claim if succeeds {
+    every dropped in result.dropped {
+      is_shortest_path(result.graph.edges, dropped.path, dropped.edge.0, dropped.edge.1)
+    }
+  }
+
   graph = @after_retiring(retired, pinned)
-  gone = Set.of(retired)
   all_edges = Set.of(@edges)
+  added = graph.edges.filter(edge => not all_edges.has(edge))
+  prove added == added_to(@edges, graph.edges)
+  bridges = @bridges_for(retired, added)
   kept = Set.of(graph.edges)
-  bridges = @bridges_for(gone, graph.edges.filter(edge => not all_edges.has(edge)))
-  dropped = graph.replacements(@edges_avoiding(gone).filter(edge => not kept.has(edge)))
+  redundant = @edges_avoiding(retired).filter(edge => not kept.has(edge))
+  proof reach.implies_itself(@edges)
+  dropped = graph.replacements(redundant)
   Retirement { graph, bridges, dropped }
 }
 
@@ -235,6 +275,18 @@ pub fn Graph.retire(self, retired: [N], pinned: [(N, N)] = []) -> Retirement<N>
 // are those that it keeps, in their order, and then the bridges.
 pub fn Graph.after_retiring(self, retired: [N], pinned: [(N, N)] = []) -> Graph<N>
     fails UnknownRetiree<N> | UnknownPin<N> | RetiredPin<N> {
+  claim never panics
+  claim succeeds == (is_subset(retired, @nodes) and is_subset(pinned, avoiding(@edges, retired)))
+  claim if fails failure {
+    match failure {
+      UnknownRetiree(unknown) => retired.first_where(node => not @nodes.has(node)) == unknown.node
+      UnknownPin(unknown) => @fails_on_pin(retired, pinned, unknown.edge, none)
+      RetiredPin(pin) => @fails_on_pin(retired, pinned, pin.edge, pin.node)
+    }
+  }
+
+  claim if succeeds { result.is_retirement_of(self, retired, pinned) }
+
   for node in retired {
     if not @numbers.has(node) { fail UnknownRetiree { node } }
   }
@@ -248,7 +300,11 @@ pub fn Graph.after_retiring(self, retired: [N], pinned: [(N, N)] = []) -> Graph<
   }
 
   // Every bridge is needed already, so thinning drops only input edges.
-  @bridged(gone).thinned(pinned)
+  bridges = @needed_bridges(retired)
+  bridged = @with_bridges(retired, bridges)
+  lean = bridged.thinned(pinned)
+  proof retiring.thinning_keeps_bridges(@edges, retired, bridges, bridged.edges, lean.edges)
+  lean
 }
 
 // Says whether the same nodes reach the same nodes in both graphs.
@@ -297,30 +353,105 @@ fn Graph.find_unimplied(self, edges: [(N, N)]) -> (N, N)? {
   none
 }
 
-// Returns the remaining nodes, with all the edges between them and then the bridges that they need.
-fn Graph.bridged(self, gone: Set<N>) -> Graph<N> {
-  pairs = bridging.bridges_of(@links, @marks_for(gone))
+fn Graph.needed_bridges(self, retired: [N]) -> List<(N, N)> {
+  claim is_bridging(result, @edges, retired) and @sorts(result)
+
+  is_retired = @marks_for(retired)
+  proof adjacency.bounded_is_closed(@links)
+  pairs = bridging.bridges_of(@links, is_retired)
   bridges = pairs.map(((from, to)) => (@nodes[from], @nodes[to]))
-  edges = @edges_avoiding(gone) + bridges
-  (nodes, numbers) = numbering.number_nodes(@nodes.filter(node => not gone.has(node)))
+  prove mirror.is_numbered(@numbers, bridges, pairs)
+  proof mirror.bridging_carries_over(
+    @nodes,
+    @numbers,
+    @edges,
+    edges_of(@links),
+    retired,
+    marked(is_retired),
+    bridges,
+    pairs,
+  )
+  bridges
+}
+
+// Returns the remaining nodes, with all the edges between them and then `bridges`.
+fn Graph.with_bridges(self, retired: [N], bridges: [(N, N)]) -> Graph<N> {
+  proved require @sorts(bridges),
+    every edge in bridges { retiring.is_bridge(@edges, retired, edge) }
+  claim result.nodes == @nodes.filter(node => not retired.has(node))
+  claim result.edges == avoiding(@edges, retired) + bridges
+
+  gone = Set.of(retired)
+  remaining = @nodes.filter(node => not gone.has(node))
+  (nodes, numbers) = numbering.number_nodes(remaining)
+  proof ordering.nothing_to_remove(remaining)
+  edges = @edges_avoiding(retired) + bridges
+  prove has_no_repeats(bridges)
+  prove has_no_repeats(edges)
+  prove every node: N {
+    numbers.has(node) == (@numbers.has(node) and not retired.has(node))
+  } by {
+    prove @numbers.has(node) == @nodes.has(node)
+  }
+
+  prove mirror.are_known(numbers, avoiding(@edges, retired))
+  prove mirror.are_known(numbers, bridges)
+  prove mirror.are_known(numbers, edges)
   links = numbering.links_of(numbers, edges)
   Graph { nodes, edges, numbers, links }
 }
 
-fn Graph.edges_avoiding(self, gone: Set<N>) -> List<(N, N)> {
+fn Graph.edges_avoiding(self, retired: [N]) -> List<(N, N)> {
+  claim result == avoiding(@edges, retired) and has_no_repeats(result)
+
+  gone = Set.of(retired)
   @edges.filter(((from, to)) => not gone.has(from) and not gone.has(to))
 }
 
-// Says for each node, by its number, whether it's `gone`.
-fn Graph.marks_for(self, gone: Set<N>) -> List<Bool> { @nodes.map(node => gone.has(node)) }
+// Says for each node, by its number, whether it's retired.
+fn Graph.marks_for(self, retired: [N]) -> List<Bool> {
+  claim result.size == @nodes.size and mirror.mirrors_nodes(@numbers, retired, marked(result))
 
-fn Graph.bridges_for(self, gone: Set<N>, edges: [(N, N)]) -> List<Bridge<N>> {
+  gone = Set.of(retired)
+  @nodes.map(node => gone.has(node))
+}
+
+fn Graph.bridges_for(self, retired: [N], edges: [(N, N)]) -> List<Bridge<N>> {
+  proved require mirror.are_known(@numbers, edges)
+  proved require every edge in edges { has_detour(@edges, retired, edge.0, edge.1) }
+  claim result.size == edges.size
+  claim every at, edge in edges {
+    result[at].edge == edge and is_shortest_detour(@edges, retired, result[at].path, edge.0, edge.1)
+  }
+
+  is_retired = @marks_for(retired)
+  spec pairs = edges_of(@links)
+  spec numbers = marked(is_retired)
+  prove every edge in edges {
+    has_detour(pairs, numbers, @numbers[edge.0], @numbers[edge.1])
+  } by {
+    mirror.detour_carries_over(@nodes, @numbers, @edges, pairs, retired, numbers, edge.0, edge.1)
+  }
+
+  proof adjacency.bounded_is_closed(@links)
   var bridges = List<Bridge<N>>()
-  paths = detours.shortest_detours(@links, @marks_for(gone), numbering.numbered(@numbers, edges))
+  paths = detours.shortest_detours(@links, is_retired, numbering.numbered(@numbers, edges))
 
   // As in `replacements`, each path is freed once it has been named.
   for at, path in take paths {
-    bridges.push(Bridge { edge: edges[at], path: path.map(number => @nodes[number]) })
+    invariant bridges.size == at
+    invariant every done, edge in edges[..at] {
+      bridges[done].edge == edge
+        and is_shortest_detour(@edges, retired, bridges[done].path, edge.0, edge.1)
+    }
+
+    (from, to) = edges[at]
+    proof mirror.path_is_known(@nodes, @numbers, @edges, pairs, path)
+    names = path.map(number => @nodes[number])
+    proof mirror.shortest_detour_carries_over(
+      @nodes, @numbers, @edges, pairs, retired, numbers, path, names, from, to,
+    )
+    bridges.push(Bridge { edge: (from, to), path: names })
   }
 
   bridges
@@ -380,4 +511,45 @@ pub spec fn Graph.is_reduction_of(self, original: Graph<N>, pinned: [(N, N)]) ->
     and keeps_order(@edges, original.edges)
     and is_subset(pinned, @edges)
     and every edge in @edges { pinned.has(edge) or is_needed(@edges, edge) }
+}
+
+// What `retire` and `after_retiring` promise of the graph that they return.
+pub spec fn Graph.is_retirement_of(
+  self,
+  original: Graph<N>,
+  retired: [N],
+  pinned: [(N, N)],
+) -> Bool {
+  bridges = added_to(original.edges, @edges)
+  @nodes == original.nodes.filter(node => not retired.has(node))
+    and retiring.same_among_remaining(@edges, original.edges, retired)
+    and @edges == original.edges.filter(edge => @edges.has(edge)) + bridges
+    and is_bridging(bridges, original.edges, retired)
+    and original.sorts(bridges)
+    and is_subset(pinned, @edges)
+    and every edge in @edges { pinned.has(edge) or is_needed(@edges, edge) }
+}
+
+// Whether `edges` are sorted by their start's place among the nodes, and then by their end's.
+pub spec fn Graph.sorts(self, edges: [(N, N)]) -> Bool {
+  mirror.are_known(@numbers, edges)
+    and ordering.is_rising(edges.map(edge => mirror.pair_of(@numbers, edge)))
+}
+
+// Whether the nodes to retire are all known, and `edge` is the first pin that can't be kept. `end`
+// has to be none if it isn't an edge of the graph, and otherwise its first retired end.
+pub spec fn Graph.fails_on_pin(
+  self,
+  retired: [N],
+  pinned: [(N, N)],
+  edge: (N, N),
+  end: N?,
+) -> Bool {
+  is_subset(retired, @nodes)
+    and pinned.first_where(pin => not avoiding(@edges, retired).has(pin)) == edge
+    and if end is some(node) {
+      @edges.has(edge) and node == if retired.has(edge.0) { edge.0 } else { edge.1 }
+    } else {
+      not @edges.has(edge)
+    }
 }

@@ -20,4 +20,5 @@ fn make_every_call<N: Key + Copy + Owned>(nodes: [N], edges: [(N, N)]) {
   lean = graph.reduce().graph
   _ = lean.is_equivalent_to(graph)
   for (from, to) in edges { _ = lean.path(from, to) }
+  _ = graph.retire(nodes)
 }

@@ -7,6 +7,7 @@
 import ./reach {
   Walk, implies, is_needed, is_path, is_subset, no_path_is_shorter, reaches, without,
 }
+import ./retiring { avoiding, has_detour, is_bridging, is_detour }
 
 // Whether `numbers` gives each node's position in `nodes`, and nothing else.
 pub spec fn is_numbering<N: Key + Copy>(nodes: [N], numbers: Map<N, Size>) -> Bool {
@@ -257,4 +258,192 @@ pub proof fn reduction_carries_over<N: Key + Copy>(
   reach_carries_over(nodes, numbers, kept, kept_pairs)
   reach.implied_reaches(kept, edges)
   reach.subset_reaches(kept, edges)
+}
+
+// Whether `marked` has the numbers of the `retired` nodes, and of no other node.
+pub spec fn mirrors_nodes<N: Key + Copy>(
+  numbers: Map<N, Size>,
+  retired: [N],
+  marked: [Size],
+) -> Bool {
+  every node: N {
+    if numbers.has(node) { marked.has(numbers[node]) == retired.has(node) }
+  }
+}
+
+// Whether `pairs` has the numbers of each of `edges`, in the same place.
+pub spec fn is_numbered<N: Key + Copy>(
+  numbers: Map<N, Size>,
+  edges: [(N, N)],
+  pairs: [(Size, Size)],
+) -> Bool {
+  are_known(numbers, edges)
+    and pairs.size == edges.size
+    and every at, edge in edges { pairs[at] == pair_of(numbers, edge) }
+}
+
+proof fn numbers_are_detour<N: Key + Copy>(
+  numbers: Map<N, Size>,
+  edges: [(N, N)],
+  pairs: [(Size, Size)],
+  retired: [N],
+  marked: [Size],
+  names: [N],
+  path: [Size],
+  from: N,
+  to: N,
+) {
+  require mirrors(numbers, edges, pairs), mirrors_nodes(numbers, retired, marked)
+  require is_detour(edges, retired, names, from, to)
+  require path == names.map(node => number_of(numbers, node))
+  claim numbers.has(from) and numbers.has(to)
+  claim is_detour(pairs, marked, path, numbers[from], numbers[to])
+
+  numbers_are_path(numbers, edges, pairs, names, path, from, to)
+  prove every step in 1..path.size - 1 { marked.has(path[step]) } by {
+    prove edges.has((names[step - 1], names[step]))
+    prove numbers.has(names[step]) and retired.has(names[step])
+  }
+}
+
+proof fn names_are_detour<N: Key + Copy>(
+  nodes: [N],
+  numbers: Map<N, Size>,
+  edges: [(N, N)],
+  pairs: [(Size, Size)],
+  retired: [N],
+  marked: [Size],
+  path: [Size],
+  names: [N],
+  from: N,
+  to: N,
+) {
+  require is_numbering(nodes, numbers), mirrors(numbers, edges, pairs), is_named(nodes, path, names)
+  require mirrors_nodes(numbers, retired, marked), numbers.has(from), numbers.has(to)
+  require is_detour(pairs, marked, path, numbers[from], numbers[to])
+  claim is_detour(edges, retired, names, from, to)
+
+  path_carries_over(nodes, numbers, edges, pairs, path, names)
+  prove every step in 1..path.size - 1 { retired.has(names[step]) } by {
+    prove numbers.has(names[step]) and numbers[names[step]] == path[step]
+  }
+}
+
+pub proof fn detour_carries_over<N: Key + Copy>(
+  nodes: [N],
+  numbers: Map<N, Size>,
+  edges: [(N, N)],
+  pairs: [(Size, Size)],
+  retired: [N],
+  marked: [Size],
+  from: N,
+  to: N,
+) {
+  require is_numbering(nodes, numbers), mirrors(numbers, edges, pairs)
+  require mirrors_nodes(numbers, retired, marked), numbers.has(from), numbers.has(to)
+  claim has_detour(edges, retired, from, to)
+    == has_detour(pairs, marked, numbers[from], numbers[to])
+
+  (source, goal) = (numbers[from], numbers[to])
+  prove every walk: Walk<N> {
+    if is_detour(edges, retired, walk.nodes, from, to) { has_detour(pairs, marked, source, goal) }
+  } by {
+    path = walk.nodes.map(node => number_of(numbers, node))
+    numbers_are_detour(numbers, edges, pairs, retired, marked, walk.nodes, path, from, to)
+    retiring.walk_is_detour(pairs, marked, Walk { nodes: path }, source, goal)
+  }
+
+  prove every walk: Walk<Size> {
+    if is_detour(pairs, marked, walk.nodes, source, goal) { has_detour(edges, retired, from, to) }
+  } by {
+    path = walk.nodes
+    names = path.map(number => if number < nodes.size { nodes[number] } else { from })
+    path_is_known(nodes, numbers, edges, pairs, path)
+    names_are_detour(nodes, numbers, edges, pairs, retired, marked, path, names, from, to)
+    retiring.walk_is_detour(edges, retired, Walk { nodes: names }, from, to)
+  }
+}
+
+pub proof fn bridging_carries_over<N: Key + Copy>(
+  nodes: [N],
+  numbers: Map<N, Size>,
+  edges: [(N, N)],
+  pairs: [(Size, Size)],
+  retired: [N],
+  marked: [Size],
+  bridges: [(N, N)],
+  bridge_pairs: [(Size, Size)],
+) {
+  require is_numbering(nodes, numbers), mirrors(numbers, edges, pairs)
+  require mirrors_nodes(numbers, retired, marked), is_numbered(numbers, bridges, bridge_pairs)
+  require is_bridging(bridge_pairs, pairs, marked)
+  claim is_bridging(bridges, edges, retired)
+
+  joined = avoiding(edges, retired) + bridges
+  joined_pairs = avoiding(pairs, marked) + bridge_pairs
+  joining_carries_over(numbers, edges, pairs, retired, marked, bridges, bridge_pairs)
+  prove retiring.same_among_remaining(joined, edges, retired) by {
+    reach_carries_over(nodes, numbers, edges, pairs)
+    reach_carries_over(nodes, numbers, joined, joined_pairs)
+  }
+
+  prove every bridge in bridges {
+    retiring.is_bridge(edges, retired, bridge) and is_needed(joined, bridge)
+  } by {
+    prove bridge_pairs.has(pair_of(numbers, bridge))
+    detour_carries_over(nodes, numbers, edges, pairs, retired, marked, bridge.0, bridge.1)
+    need_carries_over(nodes, numbers, joined, joined_pairs, bridge)
+  }
+}
+
+proof fn joining_carries_over<N: Key + Copy>(
+  numbers: Map<N, Size>,
+  edges: [(N, N)],
+  pairs: [(Size, Size)],
+  retired: [N],
+  marked: [Size],
+  bridges: [(N, N)],
+  bridge_pairs: [(Size, Size)],
+) {
+  require mirrors(numbers, edges, pairs)
+  require mirrors_nodes(numbers, retired, marked), is_numbered(numbers, bridges, bridge_pairs)
+  claim mirrors(numbers, avoiding(edges, retired) + bridges, avoiding(pairs, marked) + bridge_pairs)
+
+  prove mirrors(numbers, bridges, bridge_pairs)
+  prove mirrors(numbers, avoiding(edges, retired), avoiding(pairs, marked))
+}
+
+// A shorter detour between two nodes would be a shorter one between their numbers too.
+pub proof fn shortest_detour_carries_over<N: Key + Copy>(
+  nodes: [N],
+  numbers: Map<N, Size>,
+  edges: [(N, N)],
+  pairs: [(Size, Size)],
+  retired: [N],
+  marked: [Size],
+  path: [Size],
+  names: [N],
+  from: N,
+  to: N,
+) {
+  require is_numbering(nodes, numbers), mirrors(numbers, edges, pairs), is_named(nodes, path, names)
+  require mirrors_nodes(numbers, retired, marked), numbers.has(from), numbers.has(to)
+  require retiring.is_shortest_detour(pairs, marked, path, numbers[from], numbers[to])
+  claim retiring.is_shortest_detour(edges, retired, names, from, to)
+
+  names_are_detour(nodes, numbers, edges, pairs, retired, marked, path, names, from, to)
+  prove every walk: Walk<N> {
+    if is_detour(edges, retired, walk.nodes, from, to) { walk.nodes.size >= path.size }
+  } by {
+    other = walk.nodes.map(node => number_of(numbers, node))
+    numbers_are_detour(numbers, edges, pairs, retired, marked, walk.nodes, other, from, to)
+    retiring.detour_is_no_shorter(
+      pairs,
+      marked,
+      Walk { nodes: other },
+      numbers[from],
+      numbers[to],
+      path.size,
+    )
+  }
 }

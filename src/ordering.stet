@@ -27,6 +27,14 @@ pub spec fn without_repeats<T: Equal + Copy>(items: [T]) -> List<T> {
   if earlier.has(last) { earlier } else { earlier + [last] }
 }
 
+pub proof fn nothing_to_remove<T: Equal + Copy>(items: [T]) {
+  require has_no_repeats(items)
+  decreases items.size
+  claim without_repeats(items) == items
+
+  if items.size > 0 { nothing_to_remove(items[..items.size - 1]) }
+}
+
 // Whether `part` is what's left of `whole` when some items are taken out, and none is moved.
 pub spec fn keeps_order<T: Equal + Copy>(part: [T], whole: [T]) -> Bool {
   part == whole.filter(item => part.has(item))

@@ -4,7 +4,8 @@
 // An importer's prover repeats these proofs for its own type of node, so they spell out more steps
 // than the types here need.
 
-import ./reach { Walk, is_needed, is_path, reaches }
+import ./ordering { keeps_order }
+import ./reach { Walk, is_needed, is_path, is_subset, reaches }
 
 // Whether `path` leads from `from` to `to`, and all of its inner nodes are retired.
 pub spec fn is_detour<N: Equal + Copy>(
@@ -59,6 +60,11 @@ pub spec fn avoiding<N: Equal + Copy>(edges: [(N, N)], retired: [N]) -> List<(N,
   }
 
   edges.filter(edge => not retired.has(edge.0) and not retired.has(edge.1))
+}
+
+// Those of `others` that `edges` lacks, in their order.
+pub spec fn added_to<N: Equal + Copy>(edges: [(N, N)], others: [(N, N)]) -> List<(N, N)> {
+  others.filter(edge => not edges.has(edge))
 }
 
 // Whether the remaining nodes reach one another along `edges` just as they do along `others`.
@@ -182,4 +188,46 @@ pub proof fn detour_reaches<N: Equal + Copy>(
     detour_is_path(edges, retired, others, walk.nodes, from, to)
     reach.path_reaches(others, walk.nodes, from, to)
   }
+}
+
+// Thinning can't drop a bridge, since even all the other edges together couldn't replace it.
+pub proof fn thinning_keeps_bridges<N: Equal + Copy>(
+  edges: [(N, N)],
+  retired: [N],
+  bridges: [(N, N)],
+  joined: [(N, N)],
+  kept: [(N, N)],
+) {
+  require is_bridging(bridges, edges, retired), joined == avoiding(edges, retired) + bridges
+  require keeps_order(kept, joined), is_subset(kept, joined), reach.same_reachability(kept, joined)
+  claim same_among_remaining(kept, edges, retired)
+  claim kept == edges.filter(edge => kept.has(edge)) + bridges and added_to(edges, kept) == bridges
+
+  prove every bridge in bridges { kept.has(bridge) } by {
+    reach.edge_reaches(joined, bridge.0, bridge.1)
+    if not kept.has(bridge) { reach.subset_reaches(kept, reach.without(joined, bridge)) }
+  }
+
+  direct = avoiding(edges, retired)
+  given = edges.filter(edge => kept.has(edge))
+  filter_join(direct, bridges, edge => kept.has(edge))
+  filter_all(bridges, edge => kept.has(edge))
+  avoiding_changes_nothing(edges, retired, kept)
+  prove kept == given + bridges
+  added_follow_given(edges, given, bridges)
+}
+
+proof fn avoiding_changes_nothing<N: Equal + Copy>(edges: [(N, N)], retired: [N], kept: [(N, N)]) {
+  require every edge in kept { not retired.has(edge.0) and not retired.has(edge.1) }
+  claim avoiding(edges, retired).filter(edge => kept.has(edge))
+    == edges.filter(edge => kept.has(edge))
+}
+
+proof fn added_follow_given<N: Equal + Copy>(edges: [(N, N)], given: [(N, N)], added: [(N, N)]) {
+  require is_subset(given, edges), every edge in added { not edges.has(edge) }
+  claim added_to(edges, given + added) == added
+
+  filter_join(given, added, edge => not edges.has(edge))
+  filter_none(given, edge => not edges.has(edge))
+  filter_all(added, edge => not edges.has(edge))
 }

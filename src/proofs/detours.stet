@@ -79,7 +79,8 @@ proof fn detour_is_covered(
     }
   }
 
-  reach.stays_inside(usable, node => covers(inner_links, links[source], node), source, goal)
+  starts = links[source]
+  reach.stays_inside(usable, node => covers(inner_links, starts, node), source, goal)
 }
 
 // The edges that a detour from `source` could use.
