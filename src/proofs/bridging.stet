@@ -71,13 +71,11 @@ spec fn is_bypassed_for(
   pins: [List<Size>],
   done: [Size],
 ) -> Bool {
-  bypassed.size == links.size and every node in 0..links.size {
-    if done.has(node) {
-      is_bypassed_at(bypassed, links, is_retired, pins, node)
-    } else {
-      bypassed[node] == links[node]
+  bypassed.size == links.size
+    and (every node in done { is_bypassed_at(bypassed, links, is_retired, pins, node) })
+    and every node: Size {
+      node >= links.size or done.has(node) or bypassed[node] == links[node]
     }
-  }
 }
 
 // Whether `widened` is `before`, but with a link from `node` to each of its exits and to no other.
@@ -308,10 +306,9 @@ proof fn turn_bypasses(
     exits_keep_need(before, widened, links, is_retired, node, edge)
   }
 
-  prove every other in 0..links.size {
-    if done.has(other) { is_bypassed_at(after, links, is_retired, pins, other) }
-  } by {
-    prove after[other] == before[other] and is_bypassed_at(before, links, is_retired, pins, other)
+  prove every other in done { is_bypassed_at(after, links, is_retired, pins, other) } by {
+    prove is_bypassed_at(before, links, is_retired, pins, other)
+    prove after[other] == before[other]
   }
 }
 
