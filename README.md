@@ -1,5 +1,5 @@
 # leangraph
-A Stet package that finds the transitive reduction of a directed graph. It drops an edge from A to C when A already leads to C some other way, and gives you that way. You can pin edges that must stay, and the graph may have loops.
+A Stet package that finds the transitive reduction of a directed graph. It drops an edge from A to C when A already leads to C some other way, and gives you that way. You can pin edges that must stay, and the graph may have loops. You can also [retire nodes](#retiring-nodes), and keep the relations that ran through them.
 
 Add it to your program with `stet add PATH/TO/THIS/FOLDER local/leangraph`, and then:
 
@@ -37,9 +37,54 @@ A node can be anything that a Map can keep as its key, such as a Text, a number 
 | `Graph.new(nodes, edges)` | A graph, whose `nodes` and `edges` you can read. Repeats count once. It fails with `UnknownNode` if an edge names a node that isn't listed. |
 | `graph.reduce(pinned: [])` | The leaner `graph`, and a list of what was `dropped`. Each entry has the `edge`, and a shortest `path` of kept edges that replaces it. Edges stay in the order that you gave. It fails with `UnknownPin` if a pin isn't one of the edges. |
 | `graph.thinned(pinned: [])` | The same leaner graph, without the paths. |
+| `graph.retire(nodes, pinned: [])` | A lean `graph` without those nodes, its `bridges`, and what was `dropped`. See below. |
+| `graph.after_retiring(nodes, pinned: [])` | The same graph, without the paths. |
 | `graph.path(from, to)` | A shortest path, or none. |
 | `graph.is_equivalent_to(other)` | Whether the same nodes reach the same nodes in both. |
 | `graph.difference_from(other)` | None if they're equivalent. Otherwise one relation that just one of them implies, as `:only_here(from, to)` or `:only_in_other(from, to)`. |
+
+## Retiring nodes
+If A leads to X and X to B, deleting X by hand would hide that A comes before B. `retire` adds a *bridge* from A to B instead. To pick some nodes out of a chart, retire all the others.
+
+```stet
+import local/leangraph { Graph }
+
+fn main() {
+  chart = Graph<Text>.new(["A", "B", "C", "X"], [("A", "X"), ("X", "B"), ("B", "C"), ("A", "C")])
+  retirement = chart.retire(["X"])
+  for (from, to) in retirement.graph.edges { Console.print("edge {from} -> {to}") }
+  for bridge in retirement.bridges {
+    (from, to) = bridge.edge
+    Console.print("bridge {from} -> {to}, for {bridge.path.join(" -> ")}")
+  }
+
+  for dropped in retirement.dropped {
+    (from, to) = dropped.edge
+    Console.print("drop {from} -> {to}, since {dropped.path.join(" -> ")}")
+  }
+
+  Console.print("edges with a pin: {chart.after_retiring(["X"], pinned: [("A", "C")]).edges.size}")
+}
+```
+```text
+edge B -> C
+edge A -> B
+bridge A -> B, for A -> X -> B
+drop A -> C, since A -> B -> C
+edges with a pin: 3
+```
+
+- **The graph** is an ordinary one, with the remaining nodes in their old order. Its edges are the kept input edges, in their order, and then the bridges, by their start's place among the nodes and then their end's.
+- **A bridge** is an `edge` that the input lacks, with a shortest input `path` whose inner nodes are all retired. It may join a node to itself. Your own edges come first, inside loops too: no bridge could be spared even if every dropped edge were put back.
+- **A dropped edge** is one between remaining nodes, and its `path` may use bridges. An edge with a retired end just goes, and isn't listed.
+
+The nodes to retire are checked first, and then the pins. The first that's bad is the failure:
+
+| Failure | When |
+|-|-|
+| `UnknownRetiree { node }` | The graph doesn't have a node that's to be retired. |
+| `UnknownPin { edge }` | A pin isn't one of the input's edges. |
+| `RetiredPin { node, edge }` | A pinned edge has a retired end. If both are retired, `node` is its start. |
 
 ## Loops
 - A loop is thinned using only its own edges. None of those left can be spared, but another choice might have left fewer, and finding the fewest is NP-hard. A graph without loops has just one answer.
@@ -64,29 +109,62 @@ Some plain shapes are near the worst case too. With 20,000 nodes, each of these 
 
 The paths together can be far larger than the input, and those where every node points to every later one take 1.4 GB. If that's too much, call `thinned`, and ask its result for just the paths that you need.
 
+### What retiring costs
+It searches from each remaining node, through retired nodes only, and then reduces what's left. So retiring a few nodes costs little more than reducing, and keeping a few hundred costs up to a few passes over the chart for each. These are times for `retire` on a graph that's been built:
+
+| Graph | Nodes | Edges | Retired | Time |
+|-|-:|-:|-|-:|
+| A chain | 200,000 | 199,999 | one, every other one, or all but its ends | 0.2 s |
+| Random, in layers of 50 | 200,000 | 600,000 | 10 | 0.4 s |
+| | | | all but 300 | 1.3 s |
+| A chain with shortcuts | 1,000,000 | 5,000,000 | 10 | 4.4 s |
+| | | | all but 300 | 5.4 s |
+| Random, without loops | 100,000 | 500,000 | 10 | 8.2 s |
+| | | | all but 300 | 0.2 s |
+| Random, with loops | 30,000 | 150,000 | all but 300 | 1.6 s |
+| Random, with loops | 200,000 | 1,000,000 | all but 300 | 23 s |
+
+It's quadratic where many remaining nodes lead into the same large group of retired nodes, or out of it to many others. With 20,000 nodes, each of these takes 1 to 4 s, and four times as long at twice the size:
+- retiring a random half of a chart in layers
+- retiring a node that half of the others point to, and that points to the other half, even if no bridge is needed
+- retiring a chain of half the nodes, to whose start all the others point
+
+Bridges that aren't needed are never all in memory, but those that are can outnumber the input's edges: retiring a node with 1,000 edges in and 1,000 out can leave a million. Each has a path, which may be as long as the chart. If that's too much, call `after_retiring`.
+
 ## What's proved
-These hold for every graph, with or without loops. The claims are in leangraph.stet, and src/reach.stet and src/ordering.stet define their terms.
-- One node reaches another afterward exactly when it did before, and no node is lost.
-- Every kept edge comes from the input, and every pinned edge is kept.
+These hold for every graph, with or without loops. The claims are in leangraph.stet, and src/reach.stet, src/retiring.stet and src/ordering.stet define their terms.
+- One node reaches another after reducing exactly when it did before, and no node is lost.
+- Every edge that reducing keeps comes from the input, and every pinned edge is kept.
 - No unpinned edge that's kept can be removed without losing some reachability.
-- Every edge that isn't kept is listed as dropped, exactly once. Its path leads from its start to its end along kept edges only, and no such path is shorter.
+- Every edge that reducing doesn't keep is listed as dropped, exactly once. Its path leads from its start to its end along kept edges only, and no such path is shorter.
 - `path` returns a real path exactly when there is one, and no path is shorter.
 - `is_equivalent_to` and `difference_from` give true answers.
 - A new graph has just the nodes and edges that it was given, each once, where it first appeared. The nodes, the kept edges and the dropped edges stay in that order.
 - What a graph keeps privately follows from its `nodes` and `edges`, so a lean graph answers just as one that's built from those does.
 - `thinned` returns the same graph as `reduce`, or the same failure.
-- A call fails exactly when there's an unknown node or pin, as the table says, and the failure names the first.
+- A call fails exactly when there's an unknown node or pin, or a pin with a retired end, as the tables say, and the failure names the first.
 - Every call ends, and none panics. That rests on no check at run time: the order of the nodes, by which a search skips work, is proved too.
+
+And of retiring:
+- The result has just the remaining nodes, and one of them reaches another, or itself, exactly when it did before.
+- Each of its edges is an input edge or a bridge. Each bridge is listed once, with an input path whose inner nodes are all retired, and no such path is shorter.
+- Every pinned edge is kept, and no other edge can be removed without losing some reachability. No bridge could be, even with every dropped edge put back.
+- Each edge between remaining nodes that isn't kept is listed once, with a shortest path along the result's edges.
+- The nodes, edges, bridges and dropped edges are in the order that's given above.
+- `after_retiring` returns the same graph as `retire`, or the same failure.
 
 **Where the proofs stop.**
 - They're checked for nodes that are Ints, Texts, a variant and a record (proved.stet). Other types run the same code, but aren't proved here.
 - They assume the claims of Stet's standard library, and that memory and time don't run out. A Map or a Set has room for 2^32 - 1 entries, which limits the nodes and the edges.
-- They don't say which edges a loop keeps, which of several shortest paths you get, or which relation `difference_from` names.
+- They don't say which edges or bridges a loop keeps, which of several shortest paths you get, or which relation `difference_from` names.
 - A program that says `must not panic` or `must terminate` can't be released with this package, since those checks don't use the package's claims. Write `claim never panics` or `claim terminates` on your own function that calls it. `must only panic explicitly` works too.
 
-**Only tested:** the wording of a failure's message, and speed, including how finely the nodes are ranked for a search to skip them. test/speed.stet allows 15 s for each of several trees and layered charts of 200,000 nodes or more. The times above were measured by hand.
+**Only tested:**
+- Retiring nothing gives just what reducing gives, and repeats and order among the retired nodes or the pins don't change an answer.
+- The wording of a failure's message.
+- Speed, including how finely the nodes are ranked for a search to skip them. test/speed.stet allows 15 s to reduce each of several trees and layered charts of 200,000 nodes or more, and 10 s to retire a few of their nodes or all but 300. The times above were measured by hand.
 
 The tests also check the proved rules, in case a claim says the wrong thing.
-- tests/ compares the package with a plain model, on random graphs of up to 40 nodes, and on every graph of three nodes with every choice of pins.
-- test/large.stet reduces graphs of up to 200,000 nodes, with and without pins. A search that shares no code with the package checks every replacement path, and that the random graphs have no spare edge. The other shapes have a known answer.
-- test/importer.sh releases the example above in a new project, and checks what it prints. It also releases a program that claims its calls end and never panic.
+- tests/ compares the package with a plain model, on random graphs of up to 40 nodes, and on every graph of three nodes with every choice of pins, and every choice of nodes to retire.
+- test/large.stet reduces graphs of up to 200,000 nodes, with and without pins. A search that shares no code with the package checks every replacement path, and that the random graphs have no spare edge. The other shapes have a known answer. The same search judges retiring, on graphs of up to 5,000 nodes.
+- test/importer.sh releases the examples above in a new project, and checks what they print. It also releases a program that claims its calls end and never panic.
