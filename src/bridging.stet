@@ -51,7 +51,6 @@ fn bypass(links: [List<Size>], is_retired: [Bool], pins: [List<Size>]) -> List<L
   // In this order, a search meets retired nodes only inside a loop.
   order = ranking.lowest_first(ranks.map(rank => rank.component))
   for at, node in order {
-    invariant detours.is_for(links, is_retired) and search.ranks == ranks
     invariant is_ranked(bypassed, ranks) and keeps_relations(bypassed, links, is_retired, pins)
     invariant is_bypassed_for(bypassed, links, is_retired, pins, order[..at])
 
@@ -63,7 +62,6 @@ fn bypass(links: [List<Size>], is_retired: [Bool], pins: [List<Size>]) -> List<L
     proof exits_keep_relations(before, widened, links, is_retired, pins, order[..at], node)
     thinning.thin_node(edit search, edit bypassed, pins, node)
     proof turn_bypasses(before, widened, bypassed, links, is_retired, pins, order[..at], node)
-    prove order[..at + 1] == order[..at] + [node]
   }
 
   bypassed

@@ -61,6 +61,8 @@ pub fn shortest_detours(
   var detours = Detours.new(links, is_retired), paths = List<List<Size>>()
   for at, (source, goal) in pairs {
     invariant detours.is_for(links, is_retired) and paths.size == at
+
+    // The search is still the one for the pair before, and the paths so far are right.
     invariant at == 0 or detours.is_started_at(links, pairs[at - 1].0)
     invariant every done, pair in pairs[..at] {
       is_shortest_detour(edges_of(links), marked(is_retired), paths[done], pair.0, pair.1)

@@ -98,7 +98,7 @@ pub fn Search.find(edit self, links: [List<Size>], goal: Size) -> Bool {
   @positions[goal] is not none
 }
 
-// Carries the search to its end, and returns all that it has found, nearest first.
+// Carries the search to its end, and returns every node in the order that it was found.
 pub fn Search.find_all(edit self, links: [List<Size>]) -> List<Size> {
   proved require @is_search_of(links), @floor == rank.lowest
   claim @ranks == old @ranks and are_below(result, @ranks.size)

@@ -108,13 +108,9 @@ proof fn exits_keep_ranks(
 
   edges = edges_of(links)
   top = ranks[node]
-  prove every edge in edges {
-    edge.1 < ranks.size and ranks[edge.0].may_reach(ranks[edge.1])
-  } by {
-    prove has_link(links, edge.0, edge.1)
-  }
 
   prove every to in widened[node] { to < ranks.size and ranks[node].may_reach(ranks[to]) } by {
+    // A detour is a path, and no step of a path leads to a higher rank.
     retiring.detour_reaches(edges, marked(is_retired), edges, node, to)
     reach.stays_inside(edges, other => other < ranks.size and top.may_reach(ranks[other]), node, to)
   }
@@ -136,13 +132,11 @@ proof fn exits_keep_relations(
   claim keeps_relations(widened, links, is_retired, pins)
 
   prove every edge in edges_of(pins) { edges_of(widened).has(edge) } by {
-    prove has_link(before, edge.0, edge.1)
     if edge.0 == node {
       retiring.edge_is_detour(edges_of(links), marked(is_retired), node, edge.1)
     }
   }
 
-  detours_are_untouched(before, links, is_retired, pins, done, node)
   prove every from: Size, to: Size {
     if reaches(edges_of(before), from, to) and not marked(is_retired).has(to) {
       reaches(edges_of(widened), from, to)
@@ -257,7 +251,6 @@ proof fn exits_keep_need(
 
   rest = without(edges_of(before), needed)
   prove every edge in without(edges_of(widened), needed) { reaches(rest, edge.0, edge.1) } by {
-    prove has_link(widened, edge.0, edge.1) and edge != needed
     if edge.0 == node {
       retiring.detour_reaches(edges_of(links), marked(is_retired), rest, node, edge.1)
     } else {
@@ -295,20 +288,12 @@ proof fn turn_bypasses(
     prove edges_of(after).has((node, to))
   }
 
-  prove is_bypassed_at(after, links, is_retired, pins, node)
   prove every edge in edges_of(after) {
     if done.has(edge.0) and not marked(is_retired).has(edge.0) and not edges_of(pins).has(edge) {
       is_needed(edges_of(after), edge)
     }
   } by {
-    prove edges_of(before).has(edge)
-    prove is_thin_at(before, pins, edge.0)
     exits_keep_need(before, widened, links, is_retired, node, edge)
-  }
-
-  prove every other in done { is_bypassed_at(after, links, is_retired, pins, other) } by {
-    prove is_bypassed_at(before, links, is_retired, pins, other)
-    prove after[other] == before[other]
   }
 }
 
@@ -336,11 +321,9 @@ proof fn bypass_is_bridging(
         and has_detour(edges, retired, edge.0, edge.1)
         and (edges.has(edge) or is_needed(edges_of(bypassed), edge))
     }
-  } by {
-    prove has_link(bypassed, edge.0, edge.1)
-    prove is_bypassed_at(bypassed, links, is_retired, pins, edge.0)
   }
 
+  // These are among the links, so a bridge that was needed there is needed here.
   prove every edge: (Size, Size) {
     joined.has(edge) == (edges_of(bypassed).has(edge) and not retired.has(edge.0))
   }

@@ -36,7 +36,6 @@ proof fn covered_has_detour(
   prove every edge in edges_of(inner_links) {
     if has_detour(edges, retired, source, edge.0) { has_detour(edges, retired, source, edge.1) }
   } by {
-    prove has_link(inner_links, edge.0, edge.1)
     retiring.detour_extends(edges, retired, source, edge.0, edge.1)
   }
 
@@ -67,13 +66,14 @@ proof fn detour_is_covered(
   claim covers(inner_links, links[source], goal)
 
   usable = usable_edges(links, is_retired, source)
+
+  // The detour is a path of usable edges, and none of those leaves the covered nodes.
   retiring.detour_reaches(edges_of(links), marked(is_retired), usable, source, goal)
   prove every edge in usable {
     if edge.0 == source or covers(inner_links, links[source], edge.0) {
       covers(inner_links, links[source], edge.1)
     }
   } by {
-    prove has_link(links, edge.0, edge.1)
     if edge.0 != source {
       adjacency.covers_next(inner_links, links[source], edge.0, edge.1)
     }
@@ -117,6 +117,8 @@ proof fn no_detour_beats_search(
   usable = usable_edges(links, is_retired, source)
   size = search.depth_of(goal) + 2
   found_by_fewest_links(search, inner_links, usable, source, goal)
+
+  // No path of usable edges is shorter, and every detour is such a path.
   prove every walk: reach.Walk<Size> {
     if retiring.is_detour(edges_of(links), marked(is_retired), walk.nodes, source, goal) {
       walk.nodes.size >= size
@@ -145,15 +147,5 @@ proof fn trail_is_detour(
     trail[trail.size - 1],
   )
 
-  prove links[source].has(trail[0])
   prove every step in 1..trail.size { has_link(inner_links, trail[step - 1], trail[step]) }
-
-  path = [source] + trail
-  prove every step in 2..path.size { has_link(inner_links, path[step - 1], path[step]) } by {
-    prove has_link(inner_links, trail[step - 2], trail[step - 1])
-  }
-
-  prove every step in 1..path.size - 1 { marked(is_retired).has(path[step]) } by {
-    prove has_link(inner_links, path[step], path[step + 1])
-  }
 }

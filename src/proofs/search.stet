@@ -28,7 +28,8 @@ spec fn level_of(search: Search, limit: Int, node: Size) -> Int {
   if search.has_met(node) { min(search.depth_of(node), limit) } else { limit }
 }
 
-// No link climbs more than one level, so no path gets to `goal` sooner than the search did.
+// No link climbs more than one level, so no path gets to `goal` sooner than the search did. Each of
+// `edges` leads from `source` to a start, or else is one of `links`.
 pub proof fn found_by_fewest_links(
   search: Search,
   links: [List<Size>],
@@ -49,8 +50,6 @@ pub proof fn found_by_fewest_links(
   // of the limit. One that ranks too low to matter only links to others like it.
   prove every edge in edges {
     level_of(search, limit, edge.1) <= level_of(search, limit, edge.0) + 1
-  } by {
-    prove search.starts.has(edge.1) or has_link(links, edge.0, edge.1)
   }
 
   reach.climbs_slowly(edges, node => level_of(search, limit, node), source, goal)
