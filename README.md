@@ -110,7 +110,7 @@ Some plain shapes are near the worst case too. With 20,000 nodes, each of these 
 The paths together can be far larger than the input, and those where every node points to every later one take 1.4 GB. If that's too much, call `thinned`, and ask its result for just the paths that you need.
 
 ### What retiring costs
-It searches from each remaining node, through retired nodes only, and then reduces what's left. So retiring a few nodes costs little more than reducing, and keeping a few hundred costs up to a few passes over the chart for each. These are times for `retire` on a graph that's been built:
+It searches from each remaining node, through retired nodes only, and then reduces what's left. So retiring a few nodes usually costs up to twice what reducing does, and keeping a few hundred costs up to a few passes over the chart for each. These are times for `retire` on a graph that's been built:
 
 | Graph | Nodes | Edges | Retired | Time |
 |-|-:|-:|-|-:|
@@ -124,7 +124,7 @@ It searches from each remaining node, through retired nodes only, and then reduc
 | Random, with loops | 30,000 | 150,000 | all but 300 | 1.6 s |
 | Random, with loops | 200,000 | 1,000,000 | all but 300 | 23 s |
 
-It's quadratic where many remaining nodes lead into the same large group of retired nodes, or out of it to many others. With 20,000 nodes, each of these takes 1 to 4 s, and four times as long at twice the size:
+It's quadratic where many remaining nodes each lead to many nodes by way of retired ones. With 20,000 nodes, each of these takes 1 to 4 s, and four times as long at twice the size:
 - retiring a random half of a chart in layers
 - retiring a node that half of the others point to, and that points to the other half, even if no bridge is needed
 - retiring a chain of half the nodes, to whose start all the others point
@@ -167,4 +167,4 @@ And of retiring:
 The tests also check the proved rules, in case a claim says the wrong thing.
 - tests/ compares the package with a plain model, on random graphs of up to 40 nodes, and on every graph of three nodes with every choice of pins, and every choice of nodes to retire.
 - test/large.stet reduces graphs of up to 200,000 nodes, with and without pins. A search that shares no code with the package checks every replacement path, and that the random graphs have no spare edge. The other shapes have a known answer. The same search judges retiring, on graphs of up to 5,000 nodes.
-- test/importer.sh releases the examples above in a new project, and checks what they print. It also releases a program that claims its calls end and never panic.
+- test/importer.sh releases the examples above in a new project, and checks what they print. It also releases a program that claims its calls end and never panic. slow/importer.sh does that for `retire`, with several types of node. The gate doesn't run it.

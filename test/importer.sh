@@ -40,8 +40,7 @@ fn is_lean(nodes: [Text], edges: [(Text, Text)]) -> Bool {
   claim never panics
   claim terminates
 
-  graph = Graph<Text>.new(nodes, edges)
-  graph.reduce().dropped.is_empty() and graph.retire(nodes).bridges.is_empty()
+  Graph<Text>.new(nodes, edges).reduce().dropped.is_empty()
 }
 
 fn main() { Console.print("{is_lean(["A", "B"], [("A", "B")])}") }
