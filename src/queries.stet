@@ -75,6 +75,39 @@ pub fn find_unreachable(links: [List<Size>], pairs: [(Size, Size)]) -> Size? {
   none
 }
 
+// Returns the position of the first pair that has no path, if there is one. Unlike
+// `find_unreachable`, it can't stop at the first that it meets.
+pub fn first_unreachable(links: [List<Size>], pairs: [(Size, Size)]) -> Size? {
+  proved require components.can_rank(links)
+  proved require every pair in pairs { pair.0 < links.size and pair.1 < links.size }
+  claim if result is some(at) {
+    at < pairs.size and not reaches(edges_of(links), pairs[at].0, pairs[at].1)
+  }
+
+  claim every at, pair in pairs {
+    at >= (result else pairs.size) or reaches(edges_of(links), pair.0, pair.1)
+  }
+
+  var search = Search.new(ranking.ranks_of(links)), first: Size = pairs.size
+  for source, group in group_by_source(links.size, pairs) {
+    search.restart(links[source], goals_of(pairs, group))
+    for done, at in group {
+      invariant first == pairs.size
+        or (first < pairs.size and not reaches(edges_of(links), pairs[first].0, pairs[first].1))
+      invariant every other, pair in pairs {
+        if other < first and (pair.0 < source or group[..done].has(other)) {
+          reaches(edges_of(links), pair.0, pair.1)
+        }
+      }
+
+      proof adjacency.reaches_by_targets(links, source, pairs[at].1)
+      if at < first and not search.find(links, pairs[at].1) { first = at }
+    }
+  }
+
+  if first < pairs.size { first } else { none }
+}
+
 // Carries on with a search that started from the nodes that `source` points to.
 fn find_path(edit search: Search, links: [List<Size>], source: Size, goal: Size) -> List<Size>? {
   proved require search.is_search_of(links), search.is_layered(links), search.can_find(goal)
