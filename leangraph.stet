@@ -192,31 +192,7 @@ pub fn Graph.thinned(self, pinned: [(N, N)] = []) -> Graph<N> fails UnknownPin<N
     if not all_edges.has(edge) { fail UnknownPin { edge } }
   }
 
-  var links = copy @links
-  pins = numbering.links_of(@numbers, Set.of(pinned).into_list())
-  prove mirror.mirrors(@numbers, pinned, edges_of(pins))
-  proof adjacency.bounded_is_closed(@links)
-  thinning.thin(edit links, pins)
-  edges = numbering.edges_among(@numbers, @edges, links)
-  proof mirror.reduction_carries_over(
-    @nodes,
-    @numbers,
-    @edges,
-    edges_of(@links),
-    edges,
-    edges_of(links),
-  )
-
-  // A pin or a needed edge is one in the numbered graph too.
-  prove every edge in edges { pinned.has(edge) or is_needed(edges, edge) } by {
-    pair = mirror.pair_of(@numbers, edge)
-    prove edges_of(links).has(pair)
-    prove edges_of(pins).has(pair) or is_needed(edges_of(links), pair)
-    mirror.edge_carries_over(@nodes, @numbers, pinned, edges_of(pins), edge)
-  }
-
-  // Thinning has shuffled `links`, so they're built again in the order of `edges`.
-  Graph { ..self, edges, links: numbering.links_of(@numbers, edges) }
+  @without_spare_edges(pinned)
 }
 
 // Removes the `retired` nodes, adds the bridges that keep the relations which ran through them, and
@@ -302,7 +278,7 @@ pub fn Graph.after_retiring(self, retired: [N], pinned: [(N, N)] = []) -> Graph<
   // Every bridge is needed already, so thinning drops only input edges.
   bridges = @needed_bridges(retired)
   bridged = @with_bridges(retired, bridges)
-  lean = bridged.thinned(pinned)
+  lean = bridged.without_spare_edges(pinned)
   proof retiring.thinning_keeps_bridges(@edges, retired, bridges, bridged.edges, lean.edges)
   lean
 }
@@ -328,6 +304,37 @@ pub fn Graph.difference_from(self, other: Graph<N>) -> Difference<N>? {
   if other.find_unimplied(@edges) is some((from, to)) { return :only_here(from, to) }
   if @find_unimplied(other.edges) is some((from, to)) { return :only_in_other(from, to) }
   none
+}
+
+fn Graph.without_spare_edges(self, pinned: [(N, N)]) -> Graph<N> {
+  proved require is_subset(pinned, @edges)
+  claim result.is_reduction_of(self, pinned)
+
+  var links = copy @links
+  pins = numbering.links_of(@numbers, Set.of(pinned).into_list())
+  prove mirror.mirrors(@numbers, pinned, edges_of(pins))
+  proof adjacency.bounded_is_closed(@links)
+  thinning.thin(edit links, pins)
+  edges = numbering.edges_among(@numbers, @edges, links)
+  proof mirror.reduction_carries_over(
+    @nodes,
+    @numbers,
+    @edges,
+    edges_of(@links),
+    edges,
+    edges_of(links),
+  )
+
+  // A pin or a needed edge is one in the numbered graph too.
+  prove every edge in edges { pinned.has(edge) or is_needed(edges, edge) } by {
+    pair = mirror.pair_of(@numbers, edge)
+    prove edges_of(links).has(pair)
+    prove edges_of(pins).has(pair) or is_needed(edges_of(links), pair)
+    mirror.edge_carries_over(@nodes, @numbers, pinned, edges_of(pins), edge)
+  }
+
+  // Thinning has shuffled `links`, so they're built again in the order of `edges`.
+  Graph { ..self, edges, links: numbering.links_of(@numbers, edges) }
 }
 
 // Returns one of `edges` for which this graph has no path, if there is one.
