@@ -13,7 +13,10 @@ import ./src/mirror
 import ./src/numbering
 import ./src/ordering { has_no_repeats, keeps_order, without_repeats }
 import ./src/queries
-import ./src/reach { is_needed, is_shortest_path, is_subset, reaches, same_reachability }
+import ./src/reach {
+  apart_from, is_first_unimplied, is_needed, is_shortest_path, is_subset, reaches,
+  same_reachability,
+}
 import ./src/retiring { added_to, avoiding, has_detour, is_bridging, is_shortest_detour }
 import ./src/thinning
 
@@ -69,6 +72,33 @@ pub data UnknownPin<N: Owned> { edge: (N, N) }
 UnknownPin<N: Owned + Shown> is Shown {
   fn text(self) -> Text {
     "the pinned edge from {@edge.0} to {@edge.1} isn't in the graph"
+  }
+}
+
+// An edge was unwanted, but the graph doesn't have it.
+pub data UnknownUnwanted<N: Owned> { edge: (N, N) }
+
+UnknownUnwanted<N: Owned + Shown> is Shown {
+  fn text(self) -> Text {
+    "the unwanted edge from {@edge.0} to {@edge.1} isn't in the graph"
+  }
+}
+
+// An edge was both pinned and unwanted.
+pub data PinnedUnwanted<N: Owned> { edge: (N, N) }
+
+PinnedUnwanted<N: Owned + Shown> is Shown {
+  fn text(self) -> Text {
+    "the edge from {@edge.0} to {@edge.1} is both pinned and unwanted"
+  }
+}
+
+// An edge was unwanted, but without the unwanted edges its start wouldn't reach its end.
+pub data NeededUnwanted<N: Owned> { edge: (N, N) }
+
+NeededUnwanted<N: Owned + Shown> is Shown {
+  fn text(self) -> Text {
+    "no path of wanted edges replaces the unwanted edge from {@edge.0} to {@edge.1}"
   }
 }
 
@@ -136,16 +166,30 @@ pub fn Graph.path(self, from: N, to: N) -> List<N>? {
   @named(try queries.shortest_path(@links, source, goal))
 }
 
-// Removes the redundant edges, apart from those that are `pinned`, and gives a path for each.
-pub fn Graph.reduce(self, pinned: [(N, N)] = []) -> Reduction<N> fails UnknownPin<N> {
+// Removes the `unwanted` edges, and then the redundant ones that aren't `pinned`, and gives a path
+// for each. It fails if removing the unwanted edges would lose a relation.
+pub fn Graph.reduce(self, pinned: [(N, N)] = [], unwanted: [(N, N)] = []) -> Reduction<N>
+    fails UnknownPin<N> | UnknownUnwanted<N> | PinnedUnwanted<N> | NeededUnwanted<N> {
   claim never panics
-  claim succeeds == is_subset(pinned, @edges)
-  claim if fails unknown {
-    pinned.first_where(pin => not @edges.has(pin)) == unknown.edge
+  claim succeeds
+    == (@accepts(pinned, unwanted) and same_reachability(apart_from(@edges, unwanted), @edges))
+  claim if fails failure {
+    match failure {
+      UnknownPin(unknown) => pinned.first_where(pin => not @edges.has(pin)) == unknown.edge
+      UnknownUnwanted(unknown) =>
+        @fails_on_unwanted(pinned, unwanted, unknown.edge) and not @edges.has(unknown.edge)
+      PinnedUnwanted(pin) => @fails_on_unwanted(pinned, unwanted, pin.edge) and pinned.has(pin.edge)
+      NeededUnwanted(needed) => @accepts(pinned, unwanted)
+        and is_first_unimplied(apart_from(@edges, unwanted), unwanted, needed.edge)
+    }
   }
 
   claim if succeeds { result.graph.is_reduction_of(self, pinned) }
-  claim if succeeds { identical(result.graph, @thinned(pinned)) }
+  claim if succeeds {
+    not any edge in unwanted { result.graph.edges.has(edge) }
+  }
+
+  claim if succeeds { identical(result.graph, @thinned(pinned, unwanted)) }
 
   // Each edge that isn't kept is listed once, in its order.
   claim if succeeds {
@@ -168,7 +212,7 @@ pub fn Graph.reduce(self, pinned: [(N, N)] = []) -> Reduction<N> fails UnknownPi
     }
   }
 
-  graph = @thinned(pinned)
+  graph = @thinned(pinned, unwanted)
   kept = Set.of(graph.edges)
   redundant = @edges.filter(edge => not kept.has(edge))
   proof reach.implies_itself(@edges)
@@ -178,21 +222,44 @@ pub fn Graph.reduce(self, pinned: [(N, N)] = []) -> Reduction<N> fails UnknownPi
 
 // Returns just the graph that `reduce` would. That saves the memory for the paths, which together
 // can be far larger than the input.
-pub fn Graph.thinned(self, pinned: [(N, N)] = []) -> Graph<N> fails UnknownPin<N> {
+pub fn Graph.thinned(self, pinned: [(N, N)] = [], unwanted: [(N, N)] = []) -> Graph<N>
+    fails UnknownPin<N> | UnknownUnwanted<N> | PinnedUnwanted<N> | NeededUnwanted<N> {
   claim never panics
-  claim succeeds == is_subset(pinned, @edges)
-  claim if fails unknown {
-    pinned.first_where(pin => not @edges.has(pin)) == unknown.edge
+  claim succeeds
+    == (@accepts(pinned, unwanted) and same_reachability(apart_from(@edges, unwanted), @edges))
+  claim if fails failure {
+    match failure {
+      UnknownPin(unknown) => pinned.first_where(pin => not @edges.has(pin)) == unknown.edge
+      UnknownUnwanted(unknown) =>
+        @fails_on_unwanted(pinned, unwanted, unknown.edge) and not @edges.has(unknown.edge)
+      PinnedUnwanted(pin) => @fails_on_unwanted(pinned, unwanted, pin.edge) and pinned.has(pin.edge)
+      NeededUnwanted(needed) => @accepts(pinned, unwanted)
+        and is_first_unimplied(apart_from(@edges, unwanted), unwanted, needed.edge)
+    }
   }
 
   claim if succeeds { result.is_reduction_of(self, pinned) }
+  claim if succeeds {
+    not any edge in unwanted { result.edges.has(edge) }
+  }
 
   all_edges = Set.of(@edges)
   for edge in pinned {
     if not all_edges.has(edge) { fail UnknownPin { edge } }
   }
 
-  @without_spare_edges(pinned)
+  // This saves building the graph again, and ranking its nodes for the search below.
+  if unwanted.is_empty() { return @without_spare_edges(pinned) }
+
+  pins = Set.of(pinned)
+  for edge in unwanted {
+    if not all_edges.has(edge) { fail UnknownUnwanted { edge } }
+    if pins.has(edge) { fail PinnedUnwanted { edge } }
+  }
+
+  wanted = @without_edges(unwanted)
+  if wanted.first_unimplied(unwanted) is some(edge) { fail NeededUnwanted { edge } }
+  wanted.without_spare_edges(pinned)
 }
 
 // Removes the `retired` nodes, adds the bridges that keep the relations which ran through them, and
@@ -335,6 +402,29 @@ fn Graph.without_spare_edges(self, pinned: [(N, N)]) -> Graph<N> {
 
   // Thinning has shuffled `links`, so they're built again in the order of `edges`.
   Graph { ..self, edges, links: numbering.links_of(@numbers, edges) }
+}
+
+// Returns the graph that the user would have, had they never drawn the `unwanted` edges.
+fn Graph.without_edges(self, unwanted: [(N, N)]) -> Graph<N> {
+  claim result.nodes == @nodes and result.edges == apart_from(@edges, unwanted)
+
+  gone = Set.of(unwanted)
+  edges = @edges.filter(edge => not gone.has(edge))
+  Graph { ..self, edges, links: numbering.links_of(@numbers, edges) }
+}
+
+// Returns the first of `edges` for which this graph has no path, if there is one.
+fn Graph.first_unimplied(self, edges: [(N, N)]) -> (N, N)? {
+  proved require mirror.are_known(@numbers, edges)
+  claim if result is some(edge) {
+    is_first_unimplied(@edges, edges, edge)
+  } else {
+    reach.implies(@edges, edges)
+  }
+
+  proof mirror.reach_carries_over(@nodes, @numbers, @edges, edges_of(@links))
+  proof adjacency.bounded_is_closed(@links)
+  edges[try queries.first_unreachable(@links, numbering.numbered(@numbers, edges))]
 }
 
 // Returns one of `edges` for which this graph has no path, if there is one.
@@ -518,6 +608,22 @@ pub spec fn Graph.is_reduction_of(self, original: Graph<N>, pinned: [(N, N)]) ->
     and keeps_order(@edges, original.edges)
     and is_subset(pinned, @edges)
     and every edge in @edges { pinned.has(edge) or is_needed(@edges, edge) }
+}
+
+// Whether each pin and each unwanted edge is one of the graph's edges, and no edge is both.
+pub spec fn Graph.accepts(self, pinned: [(N, N)], unwanted: [(N, N)]) -> Bool {
+  is_subset(pinned, @edges) and every edge in unwanted { @edges.has(edge) and not pinned.has(edge) }
+}
+
+// Whether the pins are all known, and `edge` is the first unwanted one that's unknown or pinned.
+pub spec fn Graph.fails_on_unwanted(
+  self,
+  pinned: [(N, N)],
+  unwanted: [(N, N)],
+  edge: (N, N),
+) -> Bool {
+  is_subset(pinned, @edges)
+    and unwanted.first_where(other => not @edges.has(other) or pinned.has(other)) == edge
 }
 
 // What `retire` and `after_retiring` promise of the graph that they return.

@@ -49,6 +49,15 @@ pub spec fn implies<N: Equal + Copy>(edges: [(N, N)], others: [(N, N)]) -> Bool 
   every other in others { reaches(edges, other.0, other.1) }
 }
 
+// Whether `edge` is the first of `others` for which `edges` has no path.
+pub spec fn is_first_unimplied<N: Equal + Copy>(
+  edges: [(N, N)],
+  others: [(N, N)],
+  edge: (N, N),
+) -> Bool {
+  others.first_where(other => not reaches(edges, other.0, other.1)) == edge
+}
+
 pub spec fn is_subset<T: Equal + Copy>(items: [T], others: [T]) -> Bool {
   every item in items { others.has(item) }
 }
@@ -59,6 +68,17 @@ pub spec fn without<N: Equal + Copy>(edges: [(N, N)], removed: (N, N)) -> List<(
   claim every edge: (N, N) { result.has(edge) == (edges.has(edge) and edge != removed) }
 
   edges.filter(edge => edge != removed)
+}
+
+// Those of `edges` that aren't `unwanted`, in their order.
+pub spec fn apart_from<N: Equal + Copy>(edges: [(N, N)], unwanted: [(N, N)]) -> List<(N, N)> {
+  opaque
+
+  claim every edge: (N, N) {
+    result.has(edge) == (edges.has(edge) and not unwanted.has(edge))
+  }
+
+  edges.filter(edge => not unwanted.has(edge))
 }
 
 // Whether `edge` is the only way from its start to its end.

@@ -1,20 +1,9 @@
 // Worked cases of retiring. Each node is a letter, so "AX" is the edge from A to X.
 
 import leangraph { Graph, RetiredPin, UnknownPin, UnknownRetiree }
-
-fn letters(word: Str) -> List<Char> { word.char_list() }
-
-fn arrows(words: Str) -> List<(Char, Char)> {
-  words.words().map(word => (letters(word)[0], letters(word)[1]))
-}
-
-fn chart(nodes: Str, edges: Str) -> Graph<Char> { Graph<Char>.new(letters(nodes), arrows(edges)) }
+import ./spelling { arrows, chart, explained, letters, spelled }
 
 fn with_shortcut() -> Graph<Char> { chart("ABCX", "AX XB BC AC") }
-
-fn spelled(nodes: [Char]) -> Text { nodes.map(node => "{node}").join("") }
-
-fn explained(edge: (Char, Char), path: [Char]) -> Text { "{edge.0}{edge.1} by {spelled(path)}" }
 
 data Answer { nodes: Text, edges: Text, bridges: List<Text> = [], dropped: List<Text> = [] }
 
