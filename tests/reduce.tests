@@ -67,16 +67,22 @@ test "a replacement path takes the shorter of two long ways, whichever is listed
   expect reduction.dropped == [Dropped<Int> { edge: (0, 20), path }]
 }
 
-fn expect_rules(nodes: [Int], edges: [(Int, Int)], pinned: [(Int, Int)]) {
+pub fn expect_rules(
+  nodes: [Int],
+  edges: [(Int, Int)],
+  pinned: [(Int, Int)],
+  unwanted: [(Int, Int)] = [],
+) {
   graph = Graph<Int>.new(nodes, edges)
-  reduction = graph.reduce(pinned)
+  reduction = graph.reduce(pinned, unwanted)
   lean = reduction.graph
   relations = model.relations(edges)
 
-  expect lean.nodes == graph.nodes and lean.edges == graph.thinned(pinned).edges
+  expect lean.nodes == graph.nodes and lean.edges == graph.thinned(pinned, unwanted).edges
   expect model.relations(lean.edges) == relations
   expect lean.edges == graph.edges.filter(edge => lean.edges.has(edge))
   expect pinned.all(edge => lean.edges.has(edge))
+  expect not unwanted.any(edge => lean.edges.has(edge))
   for edge in lean.edges {
     expect pinned.has(edge)
       or model.relations(lean.edges.filter(other => other != edge)) != relations
