@@ -1,12 +1,12 @@
 // Reduces large graphs of several shapes, and retires some of their nodes. It checks the answers
 // and prints how long each took.
 
-import leangraph { Graph, Retirement }
+import leangraph { Graph, Reduction, Retirement }
 import random
 import ./support/judge { Sample }
 import ./support/plain { Edge, PlainGraph }
 
-type WrongAnswer = nodes | thinned | missing_path(Edge) | comparison
+type WrongAnswer = nodes | thinned | unwanted | missing_path(Edge) | comparison
 
 // Each node points to the next `reach` nodes.
 fn chain(node_count: Size, reach: Size) -> Sample {
@@ -105,6 +105,29 @@ fn check_comparisons(graph: Graph<Int>, lean: Graph<Int>, pinned: [Edge]) {
   }
 }
 
+// Names as unwanted half of the edges that go when the sample is listed backward. So they can all
+// be spared, though in a loop many of them would otherwise stay.
+fn run_with_unwanted(shape: Str, sample: Sample) {
+  nodes = List.filled_by(sample.node_count, node => node)
+  backward = Graph<Int>.new(nodes.reversed(), sample.edges.reversed()).reduce(sample.pinned)
+  var rng = random.new(5)
+  unwanted = backward.dropped.map(dropped => dropped.edge).filter(_ => rng.below(2) == 0)
+
+  start = Clock.monotonic()
+  graph = Graph<Int>.new(nodes, sample.edges)
+  Reduction { graph: lean, dropped } = graph.reduce(sample.pinned, unwanted)
+  elapsed = Clock.monotonic() - start
+
+  Console.print(
+    "{shape}: {unwanted.size} of {graph.edges.size} edges unwanted, in {elapsed.ms()} ms"
+  )
+  judge.check_reduction(sample, lean.edges, dropped)
+  if graph.thinned(sample.pinned, unwanted).edges != lean.edges { fail WrongAnswer.thinned }
+  gone = Set.of(unwanted)
+  never_drawn = Graph<Int>.new(nodes, sample.edges.filter(edge => not gone.has(edge)))
+  if never_drawn.thinned(sample.pinned).edges != lean.edges { fail WrongAnswer.unwanted }
+}
+
 // Retires `count` random nodes, with those of the sample's pins that have no retired end.
 fn run_retiring(shape: Str, sample: Sample, count: Size) {
   nodes = List.filled_by(sample.node_count, node => node)
@@ -135,6 +158,7 @@ fn main() {
     ("random, with loops", tangle(2_000, 5_000)),
     ("grid", grid(50)),
   ] {
+    run_with_unwanted(shape, with_pins(sample))
     for count in [10, sample.node_count / 3, sample.node_count - 200] {
       run_retiring(shape, with_pins(sample), count)
     }

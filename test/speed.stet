@@ -4,12 +4,13 @@
 // Each takes a second or two at most. The limit leaves room for a slow, busy machine, but not for a
 // search of the whole chart from each of its nodes, which can take minutes.
 
-import leangraph { Bridge, Graph, Retirement }
+import leangraph { Bridge, Dropped, Graph, Retirement }
 import random
 import ./support/judge { Sample }
 import ./support/plain { Edge }
 
 const time_limit = 15s
+const unwanted_time_limit = 10s
 const retiring_time_limit = 10s
 
 type Fault = too_slow | wrong_answer
@@ -87,6 +88,32 @@ fn run_in_each_order(edit rng: random.Rng, shape: Str, chart: Chart) {
   run("{shape}, shuffled", shuffled(edit rng, chart))
 }
 
+// Each odd node is on a loop with the next node, and both lead to the next odd one. The edges
+// between odd nodes are unwanted.
+fn drop_unwanted_from_pairs() {
+  nodes = List.filled_by(200_000, at => at + 1)
+  edges = nodes
+    .filter(node => node % 2 == 1)
+    .flat_map(odd => [(odd, odd + 1), (odd + 1, odd), (odd, odd + 2), (odd + 1, odd + 2)])
+    .filter(((_, to)) => to <= nodes.size)
+  unwanted = edges.filter(((from, to)) => from % 2 == 1 and to % 2 == 1)
+
+  start = Clock.monotonic()
+  reduction = Graph<Int>.new(nodes, edges).reduce(unwanted: unwanted)
+  elapsed = Clock.monotonic() - start
+
+  Console.print("pairs: {unwanted.size} of {edges.size} edges unwanted, {elapsed.ms()} ms")
+  dropped =
+    unwanted.map(((from, to)) => Dropped<Int> { edge: (from, to), path: [from, from + 1, to] })
+  if reduction.graph.edges.size != 299_999
+      or dropped.size != 99_999
+      or reduction.dropped != dropped {
+    fail Fault.wrong_answer
+  }
+
+  if elapsed > unwanted_time_limit { fail Fault.too_slow }
+}
+
 fn timed_retirement(shape: Str, chart: Chart, retired: [Int]) -> Retirement<Int> {
   start = Clock.monotonic()
   retirement = Graph<Int>.new(chart.nodes, chart.edges).retire(retired)
@@ -140,6 +167,8 @@ fn main() {
   run_in_each_order(edit rng, "electives", electives(100_000))
   run_in_each_order(edit rng, "tracks", tracks(100_000))
   run("shared library", shared_library(100_000))
+
+  drop_unwanted_from_pairs()
 
   retire_from_chain()
   retire_few_and_most(edit rng, "terms of 50", terms(edit rng, 200_000, 50, 3))
