@@ -243,6 +243,12 @@ pub fn Graph.thinned(self, pinned: [(N, N)] = [], unwanted: [(N, N)] = []) -> Gr
     not any edge in unwanted { result.edges.has(edge) }
   }
 
+  // The unwanted edges just go, and the rest are thinned as they would be with no list.
+  claim if succeeds {
+    wanted = if unwanted.is_empty() { self } else { @without_edges(unwanted) }
+    identical(result, wanted.without_spare_edges(pinned))
+  }
+
   all_edges = Set.of(@edges)
   for edge in pinned {
     if not all_edges.has(edge) { fail UnknownPin { edge } }
@@ -258,8 +264,11 @@ pub fn Graph.thinned(self, pinned: [(N, N)] = [], unwanted: [(N, N)] = []) -> Gr
   }
 
   wanted = @without_edges(unwanted)
+  proof reach.spared_if_implied(@edges, unwanted)
   if wanted.first_unimplied(unwanted) is some(edge) { fail NeededUnwanted { edge } }
-  wanted.without_spare_edges(pinned)
+  lean = wanted.without_spare_edges(pinned)
+  proof ordering.order_carries_through(lean.edges, wanted.edges, @edges)
+  lean
 }
 
 // Removes the `retired` nodes, adds the bridges that keep the relations which ran through them, and
@@ -407,6 +416,7 @@ fn Graph.without_spare_edges(self, pinned: [(N, N)]) -> Graph<N> {
 // Returns the graph that the user would have, had they never drawn the `unwanted` edges.
 fn Graph.without_edges(self, unwanted: [(N, N)]) -> Graph<N> {
   claim result.nodes == @nodes and result.edges == apart_from(@edges, unwanted)
+  claim keeps_order(result.edges, @edges)
 
   gone = Set.of(unwanted)
   edges = @edges.filter(edge => not gone.has(edge))

@@ -40,6 +40,24 @@ pub spec fn keeps_order<T: Equal + Copy>(part: [T], whole: [T]) -> Bool {
   part == whole.filter(item => part.has(item))
 }
 
+pub proof fn order_carries_through<T: Equal + Copy>(part: [T], middle: [T], whole: [T]) {
+  require keeps_order(part, middle), keeps_order(middle, whole)
+  claim keeps_order(part, whole)
+
+  prove every item in part { middle.has(item) }
+
+  filtering_twice(part, middle, whole)
+}
+
+proof fn filtering_twice<T: Equal + Copy>(part: [T], middle: [T], whole: [T]) {
+  require every item in part { middle.has(item) }
+  decreases whole.size
+  claim whole.filter(item => middle.has(item)).filter(item => part.has(item))
+    == whole.filter(item => part.has(item))
+
+  if whole.size > 0 { filtering_twice(part, middle, whole[..whole.size - 1]) }
+}
+
 // Whether the pairs are sorted by their first number and then their second, and none is repeated.
 pub spec fn is_rising(pairs: [(Size, Size)]) -> Bool {
   every later in 0..pairs.size {

@@ -186,6 +186,21 @@ pub proof fn subset_reaches<N: Equal + Copy>(fewer: [(N, N)], edges: [(N, N)]) {
   implied_reaches(edges, fewer)
 }
 
+// Edges can go together without losing a relation exactly when the others have a path for each.
+pub proof fn spared_if_implied<N: Equal + Copy>(edges: [(N, N)], unwanted: [(N, N)]) {
+  require is_subset(unwanted, edges)
+  claim same_reachability(apart_from(edges, unwanted), edges)
+    == implies(apart_from(edges, unwanted), unwanted)
+
+  wanted = apart_from(edges, unwanted)
+  implies_itself(edges)
+  if implies(wanted, unwanted) {
+    implies_itself(wanted)
+    implied_reaches(wanted, edges)
+    subset_reaches(wanted, edges)
+  }
+}
+
 pub proof fn stays_needed<N: Equal + Copy>(fewer: [(N, N)], edges: [(N, N)]) {
   require is_subset(fewer, edges)
   claim every edge: (N, N) {
