@@ -1,5 +1,5 @@
 # leangraph
-A Stet package that finds the transitive reduction of a directed graph. It drops an edge from A to C when A already leads to C some other way, and gives you that way. You can pin edges that must stay, and the graph may have loops. You can also [retire nodes](#retiring-nodes), and keep the relations that ran through them.
+A Stet package that finds the transitive reduction of a directed graph. It drops an edge from A to C when A already leads to C some other way, and gives you that way. You can pin edges that must stay, or [name those that should go](#unwanted-edges), and the graph may have loops. You can also [retire nodes](#retiring-nodes), and keep the relations that ran through them.
 
 Add it to your program with `stet add PATH/TO/THIS/FOLDER local/leangraph`, and then:
 
@@ -35,13 +35,52 @@ A node can be anything that a Map can keep as its key, such as a Text, a number 
 | Call | What it returns |
 |-|-|
 | `Graph.new(nodes, edges)` | A graph, whose `nodes` and `edges` you can read. Repeats count once. It fails with `UnknownNode` if an edge names a node that isn't listed. |
-| `graph.reduce(pinned: [])` | The leaner `graph`, and a list of what was `dropped`. Each entry has the `edge`, and a shortest `path` of kept edges that replaces it. Edges stay in the order that you gave. It fails with `UnknownPin` if a pin isn't one of the edges. |
-| `graph.thinned(pinned: [])` | The same leaner graph, without the paths. |
+| `graph.reduce(pinned: [], unwanted: [])` | The leaner `graph`, and a list of what was `dropped`. Each entry has the `edge`, and a shortest `path` of kept edges that replaces it. Edges stay in the order that you gave. It fails with `UnknownPin` if a pin isn't one of the edges, and for unwanted edges as below. |
+| `graph.thinned(pinned: [], unwanted: [])` | The same leaner graph, without the paths. |
 | `graph.retire(nodes, pinned: [])` | A lean `graph` without those nodes, its `bridges`, and what was `dropped`. See below. |
 | `graph.after_retiring(nodes, pinned: [])` | The same graph, without the paths. |
 | `graph.path(from, to)` | A shortest path, or none. |
 | `graph.is_equivalent_to(other)` | Whether the same nodes reach the same nodes in both. |
 | `graph.difference_from(other)` | None if they're equivalent. Otherwise one relation that just one of them implies, as `:only_here(from, to)` or `:only_in_other(from, to)`. |
+
+## Unwanted edges
+Around a loop there are often several lean graphs. If A and B lead to each other, and both lead to C, one of the two edges to C goes. To choose which, call it unwanted.
+
+```stet
+import local/leangraph { Graph }
+
+fn main() {
+  chart = Graph<Text>.new(["A", "B", "C"], [("A", "B"), ("B", "A"), ("A", "C"), ("B", "C")])
+  reduction = chart.reduce(unwanted: [("B", "C")])
+  for (from, to) in reduction.graph.edges { Console.print("keep {from} -> {to}") }
+  for dropped in reduction.dropped {
+    (from, to) = dropped.edge
+    Console.print("drop {from} -> {to}, since {dropped.path.join(" -> ")}")
+  }
+
+  _ = chart.thinned(unwanted: [("B", "C"), ("A", "C")]) catch e { Console.print("{e}") }
+}
+```
+```text
+keep A -> B
+keep B -> A
+keep A -> C
+drop B -> C, since B -> A -> C
+no path of wanted edges replaces the unwanted edge from B to C
+```
+
+You get the lean graph that the same pins would give had you never drawn the unwanted edges, and they're listed among the dropped edges like any other. Reducing never loses a relation, so it fails if they can't all be spared. If you mean to lose one, leave its edge out of the graph. Retiring takes no such list.
+
+The pins are checked first, then the whole list for an entry that's unknown or pinned, and then the list again for one that's needed. The first that's bad is the failure:
+
+| Failure | When |
+|-|-|
+| `UnknownPin { edge }` | A pin isn't one of the input's edges. |
+| `UnknownUnwanted { edge }` | An unwanted edge isn't one of the input's edges. |
+| `PinnedUnwanted { edge }` | An edge is both pinned and unwanted. |
+| `NeededUnwanted { edge }` | With all the unwanted edges gone, this one's start wouldn't reach its end. |
+
+The compiler asks you to allow for all four even where you pass no list, as in a `fails` list or a `match` on the failure.
 
 ## Retiring nodes
 If A leads to X and X to B, deleting X by hand would hide that A comes before B. `retire` adds a *bridge* from A to B instead. To pick some nodes out of a chart, retire all the others.
@@ -107,6 +146,8 @@ Some plain shapes are near the worst case too. With 20,000 nodes, each of these 
 - thinning a loop with a side branch at every node
 - comparing a loop with the same loop the other way around
 
+Unwanted edges cost a second copy of the graph, and a search for a way around each. On the chain with shortcuts, thinning takes about twice as long if every shortcut is unwanted. The slow shapes stay slow, even if their spare edges are all unwanted.
+
 The paths together can be far larger than the input, and those where every node points to every later one take 1.4 GB. If that's too much, call `thinned`, and ask its result for just the paths that you need.
 
 ### What retiring costs
@@ -136,13 +177,14 @@ These hold for every graph, with or without loops. The claims are in leangraph.s
 - One node reaches another after reducing exactly when it did before, and no node is lost.
 - Every edge that reducing keeps comes from the input, and every pinned edge is kept.
 - No unpinned edge that's kept can be removed without losing some reachability.
-- Every edge that reducing doesn't keep is listed as dropped, exactly once. Its path leads from its start to its end along kept edges only, and no such path is shorter.
+- No unwanted edge is kept. They're taken out first, and the rest are thinned by the same steps as with no list.
+- Every edge that reducing doesn't keep is listed as dropped, exactly once, and no kept edge is. A dropped edge's path leads from its start to its end along kept edges only, and no such path is shorter.
 - `path` returns a real path exactly when there is one, and no path is shorter.
 - `is_equivalent_to` and `difference_from` give true answers.
 - A new graph has just the nodes and edges that it was given, each once, where it first appeared. The nodes, the kept edges and the dropped edges stay in that order.
 - What a graph keeps privately follows from its `nodes` and `edges`, so a lean graph answers just as one that's built from those does.
 - `thinned` returns the same graph as `reduce`, or the same failure.
-- A call fails exactly when there's an unknown node or pin, or a pin with a retired end, as the tables say, and the failure names the first.
+- A call fails exactly when there's an unknown node or pin, a pin with a retired end, or an unwanted edge that's unknown, pinned or needed, as the tables say, and the failure names the first.
 - Every call ends, and none panics. That rests on no check at run time: the order of the nodes, by which a search skips work, is proved too.
 
 And of retiring:
@@ -161,10 +203,11 @@ And of retiring:
 
 **Only tested:**
 - Retiring nothing gives just what reducing gives, and repeats and order among the retired nodes or the pins don't change an answer.
+- With unwanted edges, a loop keeps the very edges that it would in a graph that `Graph.new` built without them. Repeats and order in that list don't change a successful answer.
 - The wording of a failure's message.
-- Speed, including how finely the nodes are ranked for a search to skip them. test/speed.stet allows 15 s to reduce each of several trees and layered charts of 200,000 nodes or more, and 10 s to retire a few of their nodes or all but 300. The times above were measured by hand.
+- Speed, including how finely the nodes are ranked for a search to skip them. test/speed.stet allows 15 s to reduce each of several trees and layered charts of 200,000 nodes or more, and 10 s to retire a few of their nodes or all but 300. It allows 10 s for a chart with 99,999 unwanted edges. The times above were measured by hand.
 
 The tests also check the proved rules, in case a claim says the wrong thing.
-- tests/ compares the package with a plain model, on random graphs of up to 40 nodes, and on every graph of three nodes with every choice of pins, and every choice of nodes to retire.
-- test/large.stet reduces graphs of up to 200,000 nodes, with and without pins. A search that shares no code with the package checks every replacement path, and that the random graphs have no spare edge. The other shapes have a known answer. The same search judges retiring, on graphs of up to 5,000 nodes.
+- tests/ compares the package with a plain model, on random graphs of up to 40 nodes, and on every graph of three nodes with every choice of pins, every choice of unwanted edges, and every choice of nodes to retire.
+- test/large.stet reduces graphs of up to 200,000 nodes, with and without pins. A search that shares no code with the package checks every replacement path, and that the random graphs have no spare edge. The other shapes have a known answer. The same search judges unwanted edges and retiring, on graphs of up to 5,000 nodes.
 - test/importer.sh releases the examples above in a new project, and checks what they print. It also releases a program that claims its calls end and never panic. slow/importer.sh does that for `retire`, with several types of node. The gate doesn't run it.

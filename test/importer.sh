@@ -20,15 +20,18 @@ stet new "$work/importer" tool empty
 cd "$work/importer"
 stet add "$package" local/leangraph
 block stet 1 > src/main.stet
-mkdir src/retiring
-block stet 2 > src/retiring/main.stet
+mkdir src/unwanted src/retiring
+block stet 2 > src/unwanted/main.stet
+block stet 3 > src/retiring/main.stet
 stet release
 
 out/main > printed.txt
 block text 1 | diff - printed.txt
-out/retiring > printed.txt
+out/unwanted > printed.txt
 block text 2 | diff - printed.txt
-rm -r src/retiring
+out/retiring > printed.txt
+block text 3 | diff - printed.txt
+rm -r src/unwanted src/retiring
 
 # The README offers these lines to a program that can't say `must not panic` or `must terminate`.
 cat > src/main.stet <<'END'
