@@ -44,8 +44,6 @@ pub proof fn order_carries_through<T: Equal + Copy>(part: [T], middle: [T], whol
   require keeps_order(part, middle), keeps_order(middle, whole)
   claim keeps_order(part, whole)
 
-  prove every item in part { middle.has(item) }
-
   filtering_twice(part, middle, whole)
 }
 
