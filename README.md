@@ -177,15 +177,15 @@ These hold for every graph, with or without loops. The claims are in leangraph.s
 - One node reaches another after reducing exactly when it did before, and no node is lost.
 - Every edge that reducing keeps comes from the input, and every pinned edge is kept.
 - No unpinned edge that's kept can be removed without losing some reachability.
-- No unwanted edge is kept. They're taken out first, and the rest are thinned by the same steps as with no list.
+- No unwanted edge is kept, and the other rules here still hold when you name some. That you get the very same graph as if you'd never drawn them is only tested.
 - Every edge that reducing doesn't keep is listed as dropped, exactly once, and no kept edge is. A dropped edge's path leads from its start to its end along kept edges only, and no such path is shorter.
 - `path` returns a real path exactly when there is one, and no path is shorter.
 - `is_equivalent_to` and `difference_from` give true answers.
 - A new graph has just the nodes and edges that it was given, each once, where it first appeared. The nodes, the kept edges and the dropped edges stay in that order.
-- What a graph keeps privately follows from its `nodes` and `edges`, so a lean graph answers just as one that's built from those does.
+- A graph remembers nothing but its `nodes` and `edges`, in their order. So if you save those and build it again, it gives the same answers.
 - `thinned` returns the same graph as `reduce`, or the same failure.
-- A call fails exactly when there's an unknown node or pin, a pin with a retired end, or an unwanted edge that's unknown, pinned or needed, as the tables say, and the failure names the first.
-- Every call ends, and none panics. That rests on no check at run time: the order of the nodes, by which a search skips work, is proved too.
+- A call fails exactly when the tables above say so, and the failure names the first bad entry.
+- Every call ends, and none panics. How long it takes isn't proved.
 
 And of retiring:
 - The result has just the remaining nodes, and one of them reaches another, or itself, exactly when it did before.
@@ -196,16 +196,16 @@ And of retiring:
 - `after_retiring` returns the same graph as `retire`, or the same failure.
 
 **Where the proofs stop.**
-- They're checked for nodes that are Ints, Texts, a variant and a record (proved.stet). Other types run the same code, but aren't proved here.
+- They're checked for nodes that are Ints or Texts, and for one sample variant and one sample record (proved.stet). Other types, including your own, run the same code but aren't proved here.
 - They assume the claims of Stet's standard library, and that memory and time don't run out. A Map or a Set has room for 2^32 - 1 entries, which limits the nodes and the edges.
 - They don't say which edges or bridges a loop keeps, which of several shortest paths you get, or which relation `difference_from` names.
 - A program that says `must not panic` or `must terminate` can't be released with this package, since those checks don't use the package's claims. Write `claim never panics` or `claim terminates` on your own function that calls it. `must only panic explicitly` works too.
 
 **Only tested:**
-- Retiring nothing gives just what reducing gives, and repeats and order among the retired nodes or the pins don't change an answer.
-- With unwanted edges, a loop keeps the very edges that it would in a graph that `Graph.new` built without them. Repeats and order in that list don't change a successful answer.
+- Retiring nothing gives just what reducing gives.
+- Repeats and order among the pins, the unwanted edges or the retired nodes don't change a successful answer.
 - The wording of a failure's message.
-- Speed, including how finely the nodes are ranked for a search to skip them. test/speed.stet allows 15 s to reduce each of several trees and layered charts of 200,000 nodes or more, and 10 s to retire a few of their nodes or all but 300. It allows 10 s for a chart with 99,999 unwanted edges. The times above were measured by hand.
+- Speed, and only on some shapes. test/speed.stet allows 15 s to reduce each of several trees and layered charts of 200,000 nodes or more, and 10 s to retire a few of their nodes or all but 300. It allows 10 s for a chart with 99,999 unwanted edges. The times above were measured by hand.
 
 The tests also check the proved rules, in case a claim says the wrong thing.
 - tests/ compares the package with a plain model, on random graphs of up to 40 nodes, and on every graph of three nodes with every choice of pins, every choice of unwanted edges, and every choice of nodes to retire.
