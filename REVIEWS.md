@@ -32,3 +32,43 @@ These are named in README.md or NOTES.md. I tried each, and it could hurt a user
 - **A small chart's paths can fill the memory.** A chain of 40,000 nodes whose first also points to all the others has 79,997 edges, and `reduce` took 6.3 GB. That's four times what half the size took. `thinned` took 0.04 s.
 - **The way around that is slow for many paths.** README.md suggests `thinned` and then `path`, and doesn't say that even a short path costs more in a large graph. On a chain of 200,000 nodes with a shortcut over each, 20,000 paths of two edges took 4.7 s, and `reduce` found all 199,998 in 0.2 s.
 - **A program that says `must not panic` or `must terminate` can't be released with this package.** Both were refused. The claims that README.md offers instead did work.
+
+## 2027-01-06, at 1743e7d
+I looked where the review above didn't, and found no wrong answer and no panic. There are two more speed bugs. The code hasn't changed, so that review's bugs and questions are still open.
+
+### What I tried
+All of it went through separate programs that import the package.
+- One call's answer fed to the next, on 5,000 random graphs of 41 to 120 nodes: reducing twice, calling every dropped edge unwanted, retiring nothing, retiring in two steps or one, and rebuilding a graph between the steps. A plain table of who reaches whom judged the two ways of retiring, and `difference_from` between graphs with different nodes. All agreed.
+- Large graphs with loops: chains of small loops, self-edges, a ring, a two-way star and a complete graph. Also grids, many pins, long unwanted lists that fail, nodes that differ only in their high bits, and retiring a few nodes or all but 300. Each took under 2 s, except the ring named below.
+- A ranged Int, a variant that holds values, a byte array and a Char as nodes. A program that claims that its calls on those end and never panic was released, and `stet prove deps` passed there. A record with private fields works as a node too.
+- The messages for bad pins, unwanted edges and nodes to retire, retiring every node, pinning every edge, and the demo.
+
+### Bugs
+Times are for the call alone, on a `Graph<Int>` from `stet build`, with nodes in rising order and edges in the order given. The counts of kept edges, bridges and dropped edges were right.
+
+**1. Retiring one node takes quadratic time, in a chart that reduces in under a second.** README.md says that "retiring a few nodes usually costs up to twice what reducing does". The exception that it gives is where many nodes "each lead to many nodes by way of retired ones", but here the retired node has just two edges out. The chart is a tree with no loop or shortcut, so NOTES.md doesn't allow quadratic time either. It should take about a second.
+
+The nodes are 0 to 2k+2. For each i below k there's i→k. Then come k→k+1 and k→k+2, and then for each i below k there's k+1→k+3+i. Retiring node k needs 2k bridges, each with a path of two edges.
+
+| Nodes | Edges | `reduce` | `retire([k])` |
+|-:|-:|-:|-:|
+| 100,003 | 100,002 | 0.1 s | 5.3 s |
+| 200,003 | 200,002 | 0.2 s | 22 s |
+| 400,003 | 400,002 | 0.5 s | 80 s |
+
+`after_retiring` is as slow. Without the one edge k→k+2, the largest took 0.5 s, and with every edge turned around it took 0.7 s.
+
+A second input is worse, though it has one long shortcut, which NOTES.md allows to be slow. The nodes are 0 to 2k, with i→k for each i below k, then the chain from k to 2k, and then k→2k. Retiring k took 24 s for 100,001 nodes and 92 s for 200,001, where `reduce` took 0.14 s. Without k→2k, retiring took 0.2 s.
+
+**2. Three terms with every edge between one term and the next aren't reduced in step with their size.** The nodes are 0 to 3w-1, in terms of w. Each node of the first two terms, in order, points to every node of the next term, in order. Nothing is dropped. README.md promises a time in step with the size for "a chart that's laid out in terms", and gives 1.6 s for a chain with 5,000,000 edges, so the largest should take seconds. The review above found that promise broken too, but this chart has no single hub and looks the same turned around, so try it after any cure for those.
+
+| Nodes | Edges | `reduce` |
+|-:|-:|-:|
+| 1,500 | 500,000 | 0.4 s |
+| 3,000 | 2,000,000 | 2.8 s |
+| 6,000 | 8,000,000 | 46 s, and 61 s on another run |
+
+### For the owner to decide
+- **Self-edges make a large loop slow.** A ring of 40,000 nodes reduces in 0.02 s. With an edge from each node to itself as well, `thinned` took 14 s, about four times what half the size took. NOTES.md allows that for very large loops, but README.md's list of slow shapes doesn't have it.
+- **A pin lasts for one call.** With A→B, B→C and A→C, `thinned` keeps a pinned A→C, and retiring from that result drops it unless it's pinned again. README.md says only that a graph "remembers nothing but its `nodes` and `edges`".
+- **An importer has to take results apart to print, save or compare them.** The compiler refused to print a `Dropped` or a `Difference` of Texts, to write a `Dropped` as JSON, and to compare two graphs with `==`. Nothing promises those.
