@@ -1,7 +1,7 @@
 # Notes
 
 ## Open questions
-- **What if the unwanted edges can't be spared?** With just A→B, and A→B unwanted, the graph that the ticket asks for would lose a relation (rule 1), and the dropped edge would have no path (rule 4). Keeping the edge would break rule 6. So for now reducing fails, with a third failure, `NeededUnwanted`. A user who means to lose the relation deletes the edge from the input.
+None.
 
 ## Rules that must always hold
 1. One node reaches another afterward exactly when it did before. After retiring, that holds among the remaining nodes.
@@ -11,13 +11,14 @@
 5. Two graphs are called equivalent exactly when the same nodes reach the same nodes in both.
 6. A lean graph that comes back has none of the unwanted edges.
 7. Reducing either keeps an input edge or lists it as dropped, and never both.
+8. If the unwanted edges can't all be spared, reducing fails, and names the first in the list for which the wanted edges have no path.
 
 ## Other rules
 - A node reaches itself only if it's on a loop, and a node without edges doesn't affect equivalence.
 - Where there's a choice of edges to keep in a loop, of bridges, or of shortest paths, it depends on the order of the nodes and edges. Repeats and order among the pins, the unwanted edges or the retired nodes don't change a successful answer, and nor does how the graph was made.
 - A pinned edge counts as a way through, so it can make an unpinned edge redundant.
 - With unwanted edges, the lean graph is the one that the same pins would give had those edges never been drawn. They're listed among the dropped edges like any other.
-- Reducing fails on the first unknown pin, and then on the first unwanted edge that isn't an input edge or is pinned. Only then does it fail on the first unwanted edge for which the wanted edges have no path.
+- Reducing fails on the first unknown pin, and then on the first unwanted edge that isn't an input edge or is pinned. Only then does it fail by rule 8.
 - `path` returns none for a node that the graph doesn't have.
 - If several edges or pins are unknown, the failure names the first. If both ends of that edge are unknown, `UnknownNode` names its start.
 - Retiring keeps the other nodes in their order. Its edges are the kept input edges, in input order, and then the bridges, by their start's place among the nodes and then their end's.

@@ -64,6 +64,13 @@ test "unwanted edges can't replace each other, and the first that has no path is
   expect graph.reduce(unwanted: arrows("AC BA")) fails NeededUnwanted { edge: ('B', 'A') }
 }
 
+test "a shortcut can be spared only while the way around it is wanted" {
+  graph = chart("ABC", "AB BC AC")
+  expect graph.reduce(unwanted: arrows("AC AB")) fails NeededUnwanted { edge: ('A', 'C') }
+  expect graph.reduce(unwanted: arrows("AB")) fails NeededUnwanted { edge: ('A', 'B') }
+  expect answer(graph, "AC") == Answer { kept: "AB BC", dropped: ["AC by ABC"] }
+}
+
 test "an unknown or pinned entry fails even after one that's needed" {
   graph = two_ways_out()
   expect graph.reduce([], arrows("AB CB")) fails UnknownUnwanted { edge: ('C', 'B') }
