@@ -6,19 +6,13 @@
 
 import leangraph { Bridge, Dropped, Graph, Retirement }
 import random
+import ./support/charts { Chart, Fault, numbers_below, shuffled }
 import ./support/judge { Sample }
 import ./support/plain { Edge }
 
 const time_limit = 15s
 const unwanted_time_limit = 10s
 const retiring_time_limit = 10s
-
-type Fault = too_slow | wrong_answer
-
-// `spare` lists those of the edges that should be dropped.
-data Chart { nodes: List<Int>, edges: List<Edge>, spare: List<Edge> = [] }
-
-fn numbers_below(count: Size) -> List<Int> { List.filled_by(count, number => number) }
 
 // Each course leads to an elective, and then to the next course.
 fn electives(course_count: Size) -> Chart {
@@ -61,12 +55,6 @@ fn shared_library(count: Size) -> Chart {
   })
 
   Chart { nodes: numbers_below(4 * count), edges: links + programs }
-}
-
-fn shuffled(edit rng: random.Rng, take chart: Chart) -> Chart {
-  rng.shuffle(edit chart.nodes)
-  rng.shuffle(edit chart.edges)
-  chart
 }
 
 fn run(shape: Str, chart: Chart) {

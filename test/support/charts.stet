@@ -1,0 +1,98 @@
+// Varies large charts whose answers are known, and times the package's calls on them.
+
+import leangraph { Dropped, Graph }
+import random
+import ./plain { Edge }
+
+// For one call, with the building of its graph.
+const time_limit = 10s
+
+pub type Fault = too_slow | wrong_answer
+
+// `spare` lists those of the edges that should be dropped.
+pub data Chart { nodes: List<Int>, edges: List<Edge>, spare: List<Edge> = [] }
+
+pub fn numbers_below(count: Size) -> List<Int> { List.filled_by(count, number => number) }
+
+pub fn shuffled(edit rng: random.Rng, take chart: Chart) -> Chart {
+  rng.shuffle(edit chart.nodes)
+  rng.shuffle(edit chart.edges)
+  chart
+}
+
+pub fn turned(chart: Chart) -> Chart {
+  Chart {
+    nodes: chart.nodes,
+    edges: chart.edges.map(((from, to)) => (to, from)),
+    spare: chart.spare.map(((from, to)) => (to, from)),
+  }
+}
+
+pub fn with_spare(take chart: Chart, spare: [Edge]) -> Chart {
+  known = Set.of(chart.spare)
+  added = Set.of(spare).keys().filter(edge => not known.has(edge))
+  chart.edges.extend(added)
+  chart.spare.extend(added)
+  chart
+}
+
+// Adds up to `count` random shortcuts over one node. The nodes have to be numbered from 0.
+pub fn with_shortcuts(edit rng: random.Rng, take chart: Chart, count: Size) -> Chart {
+  needed = needed_edges(chart)
+  var targets = List.filled(chart.nodes.size, List<Int>())
+  for (from, to) in needed { targets[from].push(to) }
+  first_steps = rng.sample(needed.filter(((_, to)) => not targets[to].is_empty()), count)
+  with_spare(chart, first_steps.filter_map(((from, to)) => (from, try rng.choice(targets[to]))))
+}
+
+// Builds the chart's graph and makes `call` on it. It fails if that takes too long.
+pub fn timed<T: Owned, E>(title: Str, chart: Chart, call: fn(Graph<Int>) -> T fails E) -> T {
+  start = Clock.monotonic()
+  answer = call(Graph<Int>.new(chart.nodes, chart.edges))
+  elapsed = Clock.monotonic() - start
+
+  Console.print("{title}: {chart.nodes.size} nodes, {chart.edges.size} edges, {elapsed.ms()} ms")
+  if elapsed > time_limit { fail Fault.too_slow }
+  answer
+}
+
+// Times and checks `reduce`, and returns the lean graph. Each spare edge has to skip just one node.
+pub fn check_reducing(shape: Str, chart: Chart, unwanted: [Edge] = []) -> Graph<Int> {
+  title = if unwanted.is_empty() { "{shape}, reduce" } else { "{shape}, reduce with unwanted" }
+  reduction = timed(title, chart, graph => graph.reduce(unwanted: unwanted))
+  spare = Set.of(chart.spare)
+  if reduction.graph.edges != needed_edges(chart)
+      or reduction.dropped.map(entry => entry.edge) != chart.edges.filter(edge => spare.has(edge))
+      or not are_short_paths(reduction.dropped, reduction.graph.edges) {
+    fail Fault.wrong_answer
+  }
+
+  reduction.graph
+}
+
+// Does that for each call that reduces or compares.
+pub fn check_each_call(shape: Str, chart: Chart) {
+  lean = check_reducing(shape, chart)
+  if not chart.spare.is_empty() { _ = check_reducing(shape, chart, unwanted: chart.spare) }
+  if timed("{shape}, thinned", chart, graph => graph.thinned()).edges != lean.edges
+      or not timed("{shape}, compare", chart, graph => lean.is_equivalent_to(graph)) {
+    fail Fault.wrong_answer
+  }
+}
+
+fn needed_edges(chart: Chart) -> List<Edge> {
+  spare = Set.of(chart.spare)
+  chart.edges.filter(edge => not spare.has(edge))
+}
+
+// Whether each path joins its edge's ends by two of the `kept` edges.
+fn are_short_paths(dropped: [Dropped<Int>], kept: [Edge]) -> Bool {
+  var steps = Set<Edge>()
+  for Dropped { edge, path } in dropped {
+    [from, middle, to] = path else return false
+    if (from, to) != edge { return false }
+    steps.extend([(from, middle), (middle, to)])
+  }
+
+  kept.count(edge => steps.has(edge)) == steps.size
+}

@@ -1,0 +1,102 @@
+// Times plain charts in which many nodes lead to the same large part, which a search from each of
+// them mustn't go through. Each is also turned around, shuffled and given a few shortcuts.
+
+import leangraph { Bridge, Retirement }
+import random
+import ./support/charts {
+  Chart, Fault, check_each_call, check_reducing, numbers_below, shuffled, timed, turned,
+  with_shortcuts, with_spare,
+}
+
+// Many nodes lead to node `count`, which leads to two. The first of those leads to many more.
+fn fork(count: Size) -> Chart {
+  edges = List.filled_by(count, at => (at, Int(count)))
+    + [(count, count + 1), (count, count + 2)]
+    + List.filled_by(count, at => (count + 1, count + 3 + at))
+  Chart { nodes: numbers_below(2 * count + 3), edges }
+}
+
+// The second track starts halfway along the first, and at each step a course leads to both.
+fn staggered_tracks(count: Size) -> Chart {
+  edges = List.filled_by(2 * count - 1, at => (at, at + 1))
+    + List.filled_by(count - 1, at => (2 * count + at, 2 * count + at + 1))
+    + numbers_below(count)
+      .flat_map(at => [(3 * count + at, count + at), (3 * count + at, 2 * count + at)])
+  Chart { nodes: numbers_below(4 * count), edges }
+}
+
+// Many nodes each lead to a leaf of their own, and to one node that leads to many more.
+fn three_levels(count: Size) -> Chart {
+  edges = List.filled_by(count, at => (at, Int(count)))
+    + List.filled_by(count, at => (Int(count), count + 1 + at))
+    + List.filled_by(count, at => (at, 2 * count + 1 + at))
+  Chart { nodes: numbers_below(3 * count + 1), edges }
+}
+
+// Three terms, with every edge from one term to the next.
+fn joined_terms(width: Size) -> Chart {
+  edges = numbers_below(2 * width)
+    .flat_map(from => List.filled_by(width, at => (from, (from / width + 1) * width + at)))
+  Chart { nodes: numbers_below(3 * width), edges }
+}
+
+fn each_form(edit rng: random.Rng, shape: Str, chart: Chart) -> List<(Text, Chart)> {
+  [
+    ("{shape}", chart),
+    ("{shape}, turned", turned(chart)),
+    ("{shape}, shuffled", shuffled(edit rng, chart)),
+    ("{shape}, turned and shuffled", shuffled(edit rng, turned(chart))),
+  ]
+}
+
+fn reduce_each_form(edit rng: random.Rng, shape: Str, chart: Chart) {
+  for (title, form) in each_form(edit rng, shape, chart) {
+    _ = check_reducing(title, form)
+    check_each_call("{title}, with shortcuts", with_shortcuts(edit rng, form, 5))
+  }
+}
+
+data Counts { edges: Size, bridges: Size, dropped: Size }
+
+fn check_retiring(shape: Str, chart: Chart, node: Int, expected: Counts) -> List<Bridge<Int>> {
+  Retirement { graph: lean, bridges, dropped } =
+    timed("{shape}, retire", chart, graph => graph.retire([node]))
+  alone = timed("{shape}, after_retiring", chart, graph => graph.after_retiring([node]))
+  counts = Counts { edges: lean.edges.size, bridges: bridges.size, dropped: dropped.size }
+  if counts != expected or alone.edges != lean.edges { fail Fault.wrong_answer }
+  bridges
+}
+
+fn retire_fork(edit rng: random.Rng, shape: Str, chart: Chart) {
+  counts = Counts { edges: 600_000, bridges: 400_000, dropped: 0 }
+  first = [200_001, 200_002].map(to => Bridge<Int> { edge: (0, to), path: [0, 200_000, to] })
+  for (title, form) in each_form(edit rng, shape, chart) {
+    bridges = check_retiring(title, form, 200_000, counts)
+    if form == chart and bridges[..2] != first { fail Fault.wrong_answer }
+  }
+}
+
+// Each call takes seconds on 8,000,000 edges, so this chart gets fewer forms.
+fn reduce_joined_terms(edit rng: random.Rng) {
+  chart = joined_terms(2_000)
+  _ = check_reducing("joined terms", chart)
+  _ = check_reducing("joined terms, with a shortcut", with_spare(chart, [(0, 4_000)]))
+  varied = shuffled(edit rng, with_shortcuts(edit rng, turned(chart), 5))
+  check_each_call("joined terms, turned and shuffled, with shortcuts", varied)
+}
+
+fn main() {
+  var rng = random.new(1)
+  retire_fork(edit rng, "fork", fork(200_000))
+  reduce_each_form(edit rng, "fork", fork(200_000))
+
+  for (shape, chart, shortcut) in [
+    ("staggered tracks", staggered_tracks(100_000), (0, 2)),
+    ("three levels", three_levels(200_000), (0, 200_001)),
+  ] {
+    reduce_each_form(edit rng, shape, chart)
+    _ = check_reducing("{shape}, with a shortcut", with_spare(chart, [shortcut]))
+  }
+
+  reduce_joined_terms(edit rng)
+}
