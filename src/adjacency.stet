@@ -59,10 +59,10 @@ pub spec fn is_closed(links: [List<Size>]) -> Bool {
   every targets in links { are_below(targets, links.size) }
 }
 
-// Whether every node has a rank, and no link leads to a higher one.
+// Whether every node has a rank, and the ranks rule out none of the links.
 pub spec fn is_ranked(links: [List<Size>], ranks: [Rank]) -> Bool {
   ranks.size == links.size and every from, targets in links {
-    every to in targets { to < links.size and ranks[from].may_reach(ranks[to]) }
+    every to in targets { to < links.size and ranks[from].may_lead_to(ranks[to]) }
   }
 }
 

@@ -1,21 +1,44 @@
-// A node's place in two orders, in neither of which a link ever leads up. So no path leads from a
-// node to one that's above it in either.
+// Where a node lies in its graph, which rules out most of the nodes that it doesn't lead to.
 //
-// Each order is blind where the other isn't. `component` tells apart the branches that a
-// depth-first search finished at different times, and `level` tells apart the nodes that are at
-// different distances from the top of the graph.
+// `component` and `level` are its places in two orders, in neither of which a link ever leads up.
+// Each is blind where the other isn't. `component` tells apart the branches that a depth-first
+// search finished at different times, and `level` tells apart the nodes that are at different
+// distances from the top of the graph.
+//
+// Neither tells apart two nodes that are side by side. `next_term` does, since it's the earliest
+// `term` of any node that this one leads to.
 
-pub data Rank { component: u32, level: u32 }
+pub data Rank { component: u32, level: u32, term: Int, next_term: Int }
 
-pub const lowest = Rank { component: 0, level: 0 }
-pub const highest = Rank { component: u32.max_value(), level: u32.max_value() }
+// The `next_term` of a node that leads nowhere.
+pub const last_term = Int.max_value()
+const first_term = Int.min_value()
 
-// If this is false, a node of this rank can't reach one of rank `other`.
+pub const lowest = Rank { component: 0, level: 0, term: last_term, next_term: last_term }
+
+pub const highest = Rank {
+  component: u32.max_value(),
+  level: u32.max_value(),
+  term: first_term,
+  next_term: first_term,
+}
+
+// If this is false, a node of this rank neither is nor leads to one of rank `other`.
 pub fn Rank.may_reach(self, other: Rank) -> Bool {
   @component >= other.component and @level >= other.level
 }
 
-// The highest rank that both of these may reach.
+// If this is false, a node of this rank has no path to one of rank `other`.
+pub fn Rank.may_lead_to(self, other: Rank) -> Bool {
+  @may_reach(other) and @next_term <= min(other.term, other.next_term)
+}
+
+// The highest rank that's at least as low and as late as both of these.
 pub fn Rank.floor_with(self, other: Rank) -> Rank {
-  Rank { component: min(@component, other.component), level: min(@level, other.level) }
+  Rank {
+    component: min(@component, other.component),
+    level: min(@level, other.level),
+    term: max(@term, other.term),
+    next_term: max(@next_term, other.next_term),
+  }
 }

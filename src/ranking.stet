@@ -1,28 +1,40 @@
 // Ranks the nodes so that no link leads to a higher rank. A search can then ignore whatever ranks
-// below all of its goals.
+// below all of its goals, or leads only to later terms than theirs.
 
 import ./adjacency { is_ranked }
 import ./components { can_rank, is_descending }
 import ./ordering { has_no_repeats }
 import ./rank { Rank }
+import ./terms
 
 pub fn ranks_of(links: [List<Size>]) -> List<Rank> {
   proved require can_rank(links)
   claim is_ranked(links, result)
 
   component_of = components.ranks_of(links)
-  levels = levels_of(links, component_of)
-  component_of.map(component => Rank { component, level: levels[component] })
+  order = lowest_first(component_of)
+  levels = levels_of(links, component_of, order)
+  term_of = terms.terms_of(links, order)
+  next_terms = next_terms_of(links, component_of, order, term_of)
+  List.filled_by(links.size, node => {
+    component = component_of[node]
+    Rank {
+      component,
+      level: levels[component],
+      term: term_of[node],
+      next_term: next_terms[component],
+    }
+  })
 }
 
 // Returns each component's level, which is one less than the lowest of those that link to it.
-fn levels_of(links: [List<Size>], component_of: [u32]) -> List<u32> {
+fn levels_of(links: [List<Size>], component_of: [u32], order: [Size]) -> List<u32> {
   proved require can_rank(links), is_descending(links, component_of)
+  proved require is_lowest_first(order, component_of)
   claim result.size == links.size
   claim every from in 0..links.size { is_leveled_at(links, component_of, result, from) }
 
   var levels = List.filled(links.size, u32.max_value())
-  order = lowest_first(component_of)
   for at, from in reverse order {
     // So a component that links to another isn't at level 0.
     invariant levels.size == links.size and every component, level in levels { level >= component }
@@ -42,17 +54,38 @@ fn levels_of(links: [List<Size>], component_of: [u32]) -> List<u32> {
   levels
 }
 
+// Returns the earliest term that each component leads to. This holds whatever the terms are.
+fn next_terms_of(
+  links: [List<Size>],
+  component_of: [u32],
+  order: [Size],
+  term_of: [Int],
+) -> List<Int> {
+  var next_terms = List.filled(links.size, rank.last_term)
+  for from in order {
+    here = component_of[from]
+    for to in links[from] {
+      next_terms[here] = min(next_terms[here], min(term_of[to], next_terms[component_of[to]]))
+    }
+  }
+
+  next_terms
+}
+
 // Returns every node, from the lowest component to the highest.
 pub fn lowest_first(component_of: [u32]) -> List<Size> {
-  claim every node: Size { result.has(node) == (node < component_of.size) }
-  claim has_no_repeats(result)
-  claim every later in 0..result.size {
-    every earlier in 0..later { component_of[result[earlier]] <= component_of[result[later]] }
-  }
+  claim is_lowest_first(result, component_of) and has_no_repeats(result)
 
   var nodes = List.filled_by(component_of.size, node => Size(node))
   nodes.sort_by_int(node => component_of[node])
   nodes
+}
+
+spec fn is_lowest_first(order: [Size], component_of: [u32]) -> Bool {
+  (every node: Size { order.has(node) == (node < component_of.size) })
+    and every later in 0..order.size {
+      every earlier in 0..later { component_of[order[earlier]] <= component_of[order[later]] }
+    }
 }
 
 // Whether no link from `from` leads to a higher level.

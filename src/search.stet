@@ -23,6 +23,8 @@ pub type Search {
   pub readonly ranks: List<Rank>,
   pub readonly floor: Rank = rank.lowest,
   pub readonly starts: ProofOnly<List<Size>> = proof_only([]),
+  // The goals that lead to no other, and so matter only for their own sake.
+  dead_ends: ProofOnly<List<Size>> = proof_only([]),
 }
   claim @positions.size == @ranks.size and @expanded <= @visits.size
   claim every at, visit in @visits {
@@ -60,6 +62,7 @@ pub fn Search.restart(edit self, starts: [Size], goals: [Size]) {
   @floor = rank.highest
   for goal in goals { @floor = @floor.floor_with(@ranks[goal]) }
 
+  @dead_ends = proof_only(goals.filter(goal => not @ranks[goal].may_lead_to(@floor)))
   @starts = proof_only([])
   for start in starts { @add_start(start) }
 }
@@ -100,7 +103,7 @@ pub fn Search.find(edit self, links: [List<Size>], goal: Size) -> Bool {
 
 // Carries the search to its end, and returns every node in the order that it was found.
 pub fn Search.find_all(edit self, links: [List<Size>]) -> List<Size> {
-  proved require @is_search_of(links), @floor == rank.lowest
+  proved require @is_search_of(links), every each in @ranks { each.may_lead_to(@floor) }
   claim @ranks == old @ranks and are_below(result, @ranks.size)
   claim every node: Size { result.has(node) == covers(links, old @starts, node) }
 
@@ -148,19 +151,21 @@ pub fn Search.trail(self, goal: Size) -> List<Size> {
   trail
 }
 
-// Takes a node from the queue, and visits those that it points to.
+// Takes a node from the queue, and visits those that it points to if it may lead to a goal.
 fn Search.expand(edit self, links: [List<Size>]) {
   proved require @is_search_of(links), @expanded < @visits.size
   claim @is_search_of(links) and @has_settings_of(old self) and @expanded == old @expanded + 1
   claim if (old self).is_layered(links) { @is_layered(links) }
 
   node = @visits[@expanded].node
-  for at, next in links[node] {
-    invariant @is_search_of(links) and @has_settings_of(old self)
-    invariant every earlier in links[node][..at] { @has_met(earlier) }
-    invariant if (old self).is_layered(links) { @is_layered(links) }
+  if @ranks[node].may_lead_to(@floor) {
+    for at, next in links[node] {
+      invariant @is_search_of(links) and @has_settings_of(old self)
+      invariant every earlier in links[node][..at] { @has_met(earlier) }
+      invariant if (old self).is_layered(links) { @is_layered(links) }
 
-    @visit(next, @expanded)
+      @visit(next, @expanded)
+    }
   }
 
   @expanded += 1
@@ -178,7 +183,9 @@ fn Search.visit(edit self, node: Size, parent: Size?) {
 // The claims above are written in these terms.
 
 pub spec fn Search.can_find(self, node: Size) -> Bool {
-  node < @ranks.size and @ranks[node].may_reach(@floor)
+  node < @ranks.size
+    and @ranks[node].may_reach(@floor)
+    and (@ranks[node].may_lead_to(@floor) or @dead_ends.has(node))
 }
 
 pub spec fn Search.has_found(self, node: Size) -> Bool {
@@ -191,7 +198,10 @@ spec fn Search.has_met(self, node: Size) -> Bool {
 }
 
 pub spec fn Search.has_settings_of(self, other: Search) -> Bool {
-  @ranks == other.ranks and @floor == other.floor and @starts == other.starts
+  @ranks == other.ranks
+    and @floor == other.floor
+    and @starts == other.starts
+    and @dead_ends == other.dead_ends
 }
 
 // Whether the search has visited its starts, and followed no link.

@@ -109,10 +109,15 @@ proof fn exits_keep_ranks(
   edges = edges_of(links)
   top = ranks[node]
 
-  prove every to in widened[node] { to < ranks.size and ranks[node].may_reach(ranks[to]) } by {
+  prove every to in widened[node] { to < ranks.size and ranks[node].may_lead_to(ranks[to]) } by {
     // A detour is a path, and no step of a path leads to a higher rank.
     retiring.detour_reaches(edges, marked(is_retired), edges, node, to)
-    reach.stays_inside(edges, other => other < ranks.size and top.may_reach(ranks[other]), node, to)
+    reach.stays_inside(
+      edges,
+      other => other < ranks.size and top.may_lead_to(ranks[other]),
+      node,
+      to,
+    )
   }
 }
 
