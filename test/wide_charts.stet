@@ -8,6 +8,15 @@ import ./support/charts {
   with_shortcuts, with_spare,
 }
 
+// Many courses lead to one exam, which leads to many more. Each early course also points straight
+// at one late course.
+fn milestone(count: Size) -> Chart {
+  edges = List.filled_by(count, at => (at, Int(count)))
+    + List.filled_by(count, at => (Int(count), count + 1 + at))
+  spare = List.filled_by(count, at => (at, count + 1 + at))
+  with_spare(Chart { nodes: numbers_below(2 * count + 1), edges }, spare)
+}
+
 // Many nodes lead to node `count`, which leads to two. The first of those leads to many more.
 fn fork(count: Size) -> Chart {
   edges = List.filled_by(count, at => (at, Int(count)))
@@ -87,6 +96,11 @@ fn reduce_joined_terms(edit rng: random.Rng) {
 
 fn main() {
   var rng = random.new(1)
+  reduce_each_form(edit rng, "milestone", milestone(100_000))
+  for (title, form) in each_form(edit rng, "milestone", milestone(100_000)) {
+    _ = check_retiring(title, form, 0, Counts { edges: 199_999, bridges: 0, dropped: 99_999 })
+  }
+
   retire_fork(edit rng, "fork", fork(200_000))
   reduce_each_form(edit rng, "fork", fork(200_000))
 
