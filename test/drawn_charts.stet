@@ -1,7 +1,10 @@
 // Draws large charts of the kinds that README.md says are quick, and times the calls on them.
 
 import random
-import ./support/charts { Chart, check_each_call, numbers_below, shuffled, turned, with_shortcuts }
+import ./support/charts {
+  Chart, check_each_call, check_reducing, numbers_below, shuffled, turned, with_shortcuts,
+  with_shortcuts_everywhere,
+}
 import ./support/plain { Edge }
 
 // The `size` nodes from number `first` on.
@@ -67,9 +70,11 @@ fn bushy_tree(edit rng: random.Rng) -> Chart {
 }
 
 fn check(edit rng: random.Rng, shape: Str, chart: Chart) {
-  check_each_call(shape, with_shortcuts(edit rng, chart, 5))
-  varied = shuffled(edit rng, with_shortcuts(edit rng, turned(chart), 5))
-  check_each_call("{shape}, turned and shuffled", varied)
+  varied = shuffled(edit rng, turned(chart))
+  for (title, form) in [("{shape}", chart), ("{shape}, turned and shuffled", varied)] {
+    check_each_call(title, with_shortcuts(edit rng, form, 5))
+    _ = check_reducing("{title}, full of shortcuts", with_shortcuts_everywhere(edit rng, form))
+  }
 }
 
 fn main() {

@@ -36,13 +36,23 @@ pub fn with_spare(take chart: Chart, spare: [Edge]) -> Chart {
   chart
 }
 
-// Adds up to `count` random shortcuts over one node. The nodes have to be numbered from 0.
+// Adds up to `count` random shortcuts over one node.
 pub fn with_shortcuts(edit rng: random.Rng, take chart: Chart, count: Size) -> Chart {
-  needed = needed_edges(chart)
-  var targets = List.filled(chart.nodes.size, List<Int>())
-  for (from, to) in needed { targets[from].push(to) }
-  first_steps = rng.sample(needed.filter(((_, to)) => not targets[to].is_empty()), count)
-  with_spare(chart, first_steps.filter_map(((from, to)) => (from, try rng.choice(targets[to]))))
+  targets = needed_targets(chart)
+  steps = rng.sample(needed_edges(chart).filter(((_, to)) => not targets[to].is_empty()), count)
+  with_spare(chart, steps.filter_map(((from, to)) => (from, try rng.choice(targets[to]))))
+}
+
+// Takes a random walk of two edges from each node, and adds a shortcut for each walk that gets
+// there.
+pub fn with_shortcuts_everywhere(edit rng: random.Rng, take chart: Chart) -> Chart {
+  targets = needed_targets(chart)
+  spare = chart.nodes.filter_map(from => {
+    middle = try rng.choice(targets[from])
+    (from, try rng.choice(targets[middle]))
+  })
+
+  with_spare(chart, spare)
 }
 
 // Builds the chart's graph and makes `call` on it. It fails if that takes too long.
@@ -83,6 +93,13 @@ pub fn check_each_call(shape: Str, chart: Chart) {
 fn needed_edges(chart: Chart) -> List<Edge> {
   spare = Set.of(chart.spare)
   chart.edges.filter(edge => not spare.has(edge))
+}
+
+// The nodes have to be numbered from 0.
+fn needed_targets(chart: Chart) -> List<List<Int>> {
+  var targets = List.filled(chart.nodes.size, List<Int>())
+  for (from, to) in needed_edges(chart) { targets[from].push(to) }
+  targets
 }
 
 // Whether each path joins its edge's ends by two of the `kept` edges.
