@@ -51,12 +51,12 @@ fn bypass(links: [List<Size>], is_retired: [Bool], pins: [List<Size>]) -> List<L
   // In this order, a search meets retired nodes only inside a loop.
   order = ranking.lowest_first(ranks.map(rank => rank.component))
   for at, node in order {
-    invariant is_ranked(bypassed, ranks) and keeps_relations(bypassed, links, is_retired, pins)
+    invariant search.fits(bypassed) and keeps_relations(bypassed, links, is_retired, pins)
     invariant is_bypassed_for(bypassed, links, is_retired, pins, order[..at])
 
     if is_retired[node] { continue }
     spec before = bypassed
-    bypassed[node] = detours.exits(links, node)
+    _ = search.relink(edit bypassed, node, detours.exits(links, node))
     spec widened = bypassed
     proof exits_keep_ranks(before, widened, links, is_retired, ranks, node)
     proof exits_keep_relations(before, widened, links, is_retired, pins, order[..at], node)

@@ -22,3 +22,11 @@ test "there's no bridge where other bridges lead already" {
 test "a loop through retired nodes becomes a bridge from a node to itself" {
   expect bridges([[1], [2], [1, 0]], [1, 2]) == [(0, 0)]
 }
+
+test "a bridge enters a loop by the retired node's first link, however many links it has" {
+  // Node 0 leads to node 1, which points to each node of a ring, from the last to the first.
+  size: Size = each(3, 200)
+  ring = List.filled_by(size, at => List.filled(1, Size(2 + (at + 1) % size)))
+  links: List<List<Size>> = [[1], List.filled_by(size, at => Size(size + 1 - at))]
+  expect bridges(links + ring, [1]) == [(0, size + 1)]
+}

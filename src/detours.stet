@@ -122,7 +122,7 @@ pub spec fn are_exits(
 pub spec fn Detours.is_for(self, links: [List<Size>], is_retired: [Bool]) -> Bool {
   @is_retired == is_retired
     and are_inner_links(@inner_links, links, is_retired)
-    and @search.ranks.size == links.size
+    and @search.fits(@inner_links)
     and every each in @search.ranks { each == rank.lowest }
 }
 

@@ -1,11 +1,12 @@
 // A breadth-first search that goes only as far as it's asked to, and can then carry on.
 //
 // Nodes are numbered from 0, and `links[from]` lists the nodes that `from` points to. The links may
-// change only before a restart.
+// change only before a restart, and only by `relink`.
 
 part proofs/search
 
 import ./adjacency { are_below, covers, edges_of, has_link, is_ranked }
+import ./hubs { Hubs }
 import ./rank { Rank }
 import ./reach
 
@@ -24,9 +25,11 @@ pub type Search {
   pub readonly floor: Rank = rank.lowest,
   pub readonly starts: ProofOnly<List<Size>> = proof_only([]),
   // The goals that lead to no other, and so matter only for their own sake.
-  dead_ends: ProofOnly<List<Size>> = proof_only([]),
+  dead_ends: List<Size> = [],
+  hubs: Hubs = Hubs.new(),
 }
   claim @positions.size == @ranks.size and @expanded <= @visits.size
+  claim are_below(@dead_ends, @ranks.size)
   claim every at, visit in @visits {
     visit.node < @positions.size and @positions[visit.node] == at
   }
@@ -62,9 +65,22 @@ pub fn Search.restart(edit self, starts: [Size], goals: [Size]) {
   @floor = rank.highest
   for goal in goals { @floor = @floor.floor_with(@ranks[goal]) }
 
-  @dead_ends = proof_only(goals.filter(goal => not @ranks[goal].may_lead_to(@floor)))
+  @dead_ends = goals.filter(goal => not @ranks[goal].may_lead_to(@floor))
   @starts = proof_only([])
   for start in starts { @add_start(start) }
+}
+
+// Gives `node` new links, and returns those that it had.
+pub fn Search.relink(
+  edit self,
+  edit links: List<List<Size>>,
+  node: Size,
+  take targets: List<Size>,
+) -> List<Size> {
+  proved require node < links.size
+
+  @hubs.forget(node)
+  replace(edit links[node], targets)
 }
 
 pub fn Search.add_start(edit self, node: Size) {
@@ -151,7 +167,7 @@ pub fn Search.trail(self, goal: Size) -> List<Size> {
   trail
 }
 
-// Takes a node from the queue, and visits those that it points to if it may lead to a goal.
+// Takes a node from the queue, and visits at least those of its targets that matter.
 fn Search.expand(edit self, links: [List<Size>]) {
   proved require @is_search_of(links), @expanded < @visits.size
   claim @is_search_of(links) and @has_settings_of(old self) and @expanded == old @expanded + 1
@@ -159,16 +175,34 @@ fn Search.expand(edit self, links: [List<Size>]) {
 
   node = @visits[@expanded].node
   if @ranks[node].may_lead_to(@floor) {
-    for at, next in links[node] {
-      invariant @is_search_of(links) and @has_settings_of(old self)
-      invariant every earlier in links[node][..at] { @has_met(earlier) }
-      invariant if (old self).is_layered(links) { @is_layered(links) }
-
-      @visit(next, @expanded)
+    // With no floor, every link matters, and `find_all` has to meet them in their own order.
+    if @floor != rank.lowest and hubs.is_worth_shortlisting(links[node], @dead_ends) {
+      shortlist = @hubs.shortlist(links, @ranks, node, @floor.term, @dead_ends)
+      @follow(proof_only(links), shortlist)
+    } else {
+      @follow(proof_only(links), links[node])
     }
   }
 
   @expanded += 1
+}
+
+// Visits `targets`, to which the node at the head of the queue points.
+fn Search.follow(edit self, links: ProofOnly<List<List<Size>>>, targets: [Size]) {
+  proved require @is_search_of(links), @expanded < @visits.size
+  proved require reach.is_subset(targets, links[@visits[@expanded].node])
+  claim @is_search_of(links) and @has_settings_of(old self) and @expanded == old @expanded
+  claim @expanded < @visits.size and @visits[@expanded].node == old @visits[@expanded].node
+  claim every target in targets { @has_met(target) }
+  claim if (old self).is_layered(links) { @is_layered(links) }
+
+  for at, next in targets {
+    invariant @is_search_of(links) and @has_settings_of(old self)
+    invariant every earlier in targets[..at] { @has_met(earlier) }
+    invariant if (old self).is_layered(links) { @is_layered(links) }
+
+    @visit(next, @expanded)
+  }
 }
 
 fn Search.visit(edit self, node: Size, parent: Size?) {
@@ -211,9 +245,14 @@ pub spec fn Search.is_fresh(self) -> Bool {
     and every visit in @visits { visit.parent is none and @starts.has(visit.node) }
 }
 
+// Whether what the search remembers from one restart to the next is true of these links.
+pub spec fn Search.fits(self, links: [List<Size>]) -> Bool {
+  is_ranked(links, @ranks) and @hubs.is_for(links, @ranks)
+}
+
 // Whether the search has followed only these links, and has skipped none that matters.
 pub spec fn Search.is_search_of(self, links: [List<Size>]) -> Bool {
-  is_ranked(links, @ranks)
+  @fits(links)
     and (every start in @starts { @has_met(start) })
     and (every at in 0..@expanded {
       every next in links[@visits[at].node] { @has_met(next) }

@@ -7,7 +7,7 @@
 
 part proofs/thinning
 
-import ./adjacency { are_below, covers, edges_of, has_link, is_ranked }
+import ./adjacency { are_below, covers, edges_of, has_link }
 import ./components
 import ./ranking
 import ./reach { implies, is_needed, is_subset, reaches }
@@ -29,7 +29,7 @@ pub fn thin(edit links: List<List<Size>>, pins: [List<Size>]) {
   order = ranking.lowest_first(ranks.map(rank => rank.component))
   proof reach.implies_itself(edges_of(links))
   for at, node in order {
-    invariant is_ranked(links, search.ranks) and is_thinning(old links, pins, links)
+    invariant search.fits(links) and is_thinning(old links, pins, links)
     invariant every earlier in order[..at] { is_thin_at(links, pins, earlier) }
 
     spec before = links
@@ -46,16 +46,17 @@ pub fn thin_node(
   pins: [List<Size>],
   node: Size,
 ) {
-  proved require is_ranked(links, search.ranks), node < links.size
+  proved require search.fits(links), node < links.size
   proved require pins.size == links.size, is_subset(edges_of(pins), edges_of(links))
-  claim is_ranked(links, search.ranks) and search.ranks == old search.ranks
+  claim search.fits(links) and search.ranks == old search.ranks
   claim is_thinning(old links, pins, links) and is_thin_at(links, pins, node)
   claim links == (old links).with_item_at(node, links[node])
 
   prove every to in pins[node] { links[node].has(to) } by { prove edges_of(pins).has((node, to)) }
-  targets = replace(edit links[node], [])
+  targets = search.relink(edit links, node, [])
   spec cut = links
-  links[node] = choose_targets(edit search, links, pins[node], targets)
+  chosen = choose_targets(edit search, links, pins[node], targets)
+  _ = search.relink(edit links, node, chosen)
   proof covering_is_thinning(old links, cut, links, pins, node)
   proof lone_targets_are_needed(cut, links, pins, node)
 }
@@ -67,10 +68,8 @@ fn choose_targets(
   pinned: [Size],
   targets: [Size],
 ) -> List<Size> {
-  proved require is_ranked(links, search.ranks),
-    are_below(targets, links.size),
-    is_subset(pinned, targets)
-  claim search.ranks == old search.ranks
+  proved require search.fits(links), are_below(targets, links.size), is_subset(pinned, targets)
+  claim search.fits(links) and search.ranks == old search.ranks
   claim is_subset(pinned, result) and is_subset(result, targets)
   claim every target in targets { covers(links, result, target) }
   claim every target in result { pinned.has(target) or is_lone(links, result, target) }
@@ -85,9 +84,9 @@ fn choose_targets(
 
 // Returns the targets that can't be reached from a pinned node, or from a target chosen earlier.
 fn sift(edit search: Search, links: [List<Size>], pinned: [Size], targets: [Size]) -> List<Size> {
-  proved require is_ranked(links, search.ranks)
+  proved require search.fits(links)
   proved require are_below(pinned, links.size), are_below(targets, links.size)
-  claim search.ranks == old search.ranks
+  claim search.fits(links) and search.ranks == old search.ranks
   claim is_sifted(links, pinned, targets, result)
   claim if none_leads_back(links, targets) { none_leads_back(links, result) }
 
