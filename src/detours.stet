@@ -24,7 +24,7 @@ pub fn Detours.new(links: [List<Size>], is_retired: [Bool]) -> Detours {
       []
     }),
     // Ranks would skip nothing in a search for every exit.
-    search: Search.new(List.filled(links.size, rank.lowest)),
+    search: Search.unranked(links.size),
   }
 }
 

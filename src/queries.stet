@@ -2,7 +2,6 @@
 
 import ./adjacency { edges_of, is_ranked }
 import ./components
-import ./rank
 import ./ranking
 import ./reach { is_shortest_path, reaches }
 import ./search { Search, found_by_fewest_links }
@@ -15,7 +14,7 @@ pub fn shortest_path(links: [List<Size>], source: Size, goal: Size) -> List<Size
   claim if result is some(path) { is_shortest_path(edges_of(links), path, source, goal) }
 
   // Real ranks would cost more than they save in a single search.
-  var search = Search.new(List.filled(links.size, rank.lowest))
+  var search = Search.unranked(links.size)
   search.restart(links[source], [goal])
   find_path(edit search, links, source, goal)
 }

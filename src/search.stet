@@ -21,7 +21,9 @@ pub type Search {
   // Each node's position in `visits`.
   positions: List<Size?>,
   // No link leads to a higher rank, so a node whose rank can't reach `floor` can't lead to a goal.
-  pub readonly ranks: List<Rank>,
+  pub readonly ranks: ProofOnly<List<Rank>>,
+  // The same ranks. An unranked search stores none, and takes each to be the lowest.
+  stored_ranks: List<Rank>,
   pub readonly floor: Rank = rank.lowest,
   pub readonly starts: ProofOnly<List<Size>> = proof_only([]),
   // The goals that lead to no other, and so matter only for their own sake.
@@ -29,6 +31,8 @@ pub type Search {
   hubs: Hubs = Hubs.new(),
 }
   claim @positions.size == @ranks.size and @expanded <= @visits.size
+  claim @stored_ranks == @ranks
+    or (@stored_ranks.is_empty() and every each in @ranks { each == rank.lowest })
   claim are_below(@dead_ends, @ranks.size)
   claim every at, visit in @visits {
     visit.node < @positions.size and @positions[visit.node] == at
@@ -48,7 +52,18 @@ pub type Search {
 pub fn Search.new(take ranks: List<Rank>) -> Search {
   claim result.ranks == old ranks
 
-  Search { positions: List.filled(ranks.size, none), ranks }
+  Search { positions: List.filled(ranks.size, none), ranks: proof_only(ranks), stored_ranks: ranks }
+}
+
+// A search that skips nothing, and follows each node's links in their order.
+pub fn Search.unranked(node_count: Size) -> Search {
+  claim result.ranks == List.filled(node_count, rank.lowest)
+
+  Search {
+    positions: List.filled(node_count, none),
+    ranks: proof_only(List.filled(node_count, rank.lowest)),
+    stored_ranks: [],
+  }
 }
 
 // Forgets what was found. This takes time for those nodes alone, so many small searches of a large
@@ -63,9 +78,9 @@ pub fn Search.restart(edit self, starts: [Size], goals: [Size]) {
   @visits.clear()
   @expanded = 0
   @floor = rank.highest
-  for goal in goals { @floor = @floor.floor_with(@ranks[goal]) }
+  for goal in goals { @floor = @floor.floor_with(@rank_of(goal)) }
 
-  @dead_ends = goals.filter(goal => not @ranks[goal].may_lead_to(@floor))
+  @dead_ends = goals.filter(goal => not @rank_of(goal).may_lead_to(@floor))
   @starts = proof_only([])
   for start in starts { @add_start(start) }
 }
@@ -102,7 +117,7 @@ pub fn Search.find(edit self, links: [List<Size>], goal: Size) -> Bool {
   while @positions[goal] is none and @expanded < @visits.size {
     invariant @is_search_of(links) and @has_settings_of(old self)
     invariant if (old self).is_layered(links) { @is_layered(links) }
-    decreases @ranks.size - @expanded
+    decreases @positions.size - @expanded
 
     proof pigeonhole_in_range(@visits, visit => visit.node, 0, @ranks.size)
     @expand(links)
@@ -125,7 +140,7 @@ pub fn Search.find_all(edit self, links: [List<Size>]) -> List<Size> {
 
   while @expanded < @visits.size {
     invariant @is_search_of(links) and @has_settings_of(old self)
-    decreases @ranks.size - @expanded
+    decreases @positions.size - @expanded
 
     proof pigeonhole_in_range(@visits, visit => visit.node, 0, @ranks.size)
     @expand(links)
@@ -168,16 +183,15 @@ pub fn Search.trail(self, goal: Size) -> List<Size> {
 }
 
 // Takes a node from the queue, and visits at least those of its targets that matter.
-fn Search.expand(edit self, links: [List<Size>]) {
+inline fn Search.expand(edit self, links: [List<Size>]) {
   proved require @is_search_of(links), @expanded < @visits.size
   claim @is_search_of(links) and @has_settings_of(old self) and @expanded == old @expanded + 1
   claim if (old self).is_layered(links) { @is_layered(links) }
 
   node = @visits[@expanded].node
-  if @ranks[node].may_lead_to(@floor) {
-    // With no floor, every link matters, and `find_all` has to meet them in their own order.
-    if @floor != rank.lowest and hubs.is_worth_shortlisting(links[node], @dead_ends) {
-      shortlist = @hubs.shortlist(links, @ranks, node, @floor.term, @dead_ends)
+  if @rank_of(node).may_lead_to(@floor) {
+    if hubs.is_worth_shortlisting(links[node], @dead_ends) and not @stored_ranks.is_empty() {
+      shortlist = @hubs.shortlist(links, @stored_ranks, node, @floor.term, @dead_ends)
       @follow(proof_only(links), shortlist)
     } else {
       @follow(proof_only(links), links[node])
@@ -208,10 +222,17 @@ fn Search.follow(edit self, links: ProofOnly<List<List<Size>>>, targets: [Size])
 fn Search.visit(edit self, node: Size, parent: Size?) {
   proved require node < @ranks.size, if parent is some(at) { at < @visits.size }
 
-  if not @ranks[node].may_reach(@floor) or @positions[node] is not none { return }
+  if not @rank_of(node).may_reach(@floor) or @positions[node] is not none { return }
   @positions[node] = @visits.size
   spec depth = if parent is some(at) { @visits[at].depth + 1 } else { 0 }
   @visits.push(Visit { node, parent, depth: proof_only(depth) })
+}
+
+fn Search.rank_of(self, node: Size) -> Rank {
+  proved require node < @ranks.size
+  claim result == @ranks[node]
+
+  if @stored_ranks.is_empty() { rank.lowest } else { @stored_ranks[node] }
 }
 
 // The claims above are written in these terms.
