@@ -213,8 +213,7 @@ pub fn Graph.reduce(self, pinned: [(N, N)] = [], unwanted: [(N, N)] = []) -> Red
   }
 
   graph = @thinned(pinned, unwanted)
-  kept = Set.of(graph.edges)
-  redundant = @edges.filter(edge => not kept.has(edge))
+  redundant = ordering.left_out(graph.edges, @edges)
   proof reach.implies_itself(@edges)
   dropped = graph.replacements(redundant)
   Reduction { graph, dropped }
@@ -249,7 +248,8 @@ pub fn Graph.thinned(self, pinned: [(N, N)] = [], unwanted: [(N, N)] = []) -> Gr
     identical(result, wanted.without_spare_edges(pinned))
   }
 
-  all_edges = Set.of(@edges)
+  // Hashing millions of edges takes longer than thinning them, so it's done only if it's needed.
+  all_edges = if pinned.is_empty() and unwanted.is_empty() { Set<(N, N)>() } else { Set.of(@edges) }
   for edge in pinned {
     if not all_edges.has(edge) { fail UnknownPin { edge } }
   }
