@@ -37,7 +37,11 @@ pub fn Hubs.shortlist(
 
   if not @sorted.has(hub) { @sorted[hub] = sorted_entries(links[hub], ranks) }
   entries = @sorted[hub]
-  leading_to(entries, term) + dead_ends.filter(to => is_listed(entries, (ranks[to].next_term, to)))
+  leading = leading_to(entries, term)
+  prove every to in leading { links[hub].has(to) and ranks[to].next_term <= term }
+  ending = dead_ends.filter(to => is_listed(entries, (ranks[to].next_term, to)))
+  prove every to in ending { links[hub].has(to) and dead_ends.has(to) }
+  leading + ending
 }
 
 // This has to be called whenever the links from `node` change.

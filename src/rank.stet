@@ -42,3 +42,9 @@ pub fn Rank.floor_with(self, other: Rank) -> Rank {
     next_term: max(@next_term, other.next_term),
   }
 }
+
+// Whether `floor` is at least as low and as late as this, so that what may lead here may lead
+// there.
+pub spec fn Rank.has_floor(self, floor: Rank) -> Bool {
+  @may_reach(floor) and @term <= floor.term and @next_term <= floor.next_term
+}

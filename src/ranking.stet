@@ -61,10 +61,27 @@ fn next_terms_of(
   order: [Size],
   term_of: [Int],
 ) -> List<Int> {
+  proved require is_descending(links, component_of), is_lowest_first(order, component_of)
+  proved require term_of.size == links.size
+  claim result.size == links.size
+  claim every from in 0..links.size { is_early_at(links, component_of, term_of, result, from) }
+
   var next_terms = List.filled(links.size, rank.last_term)
-  for from in order {
+  for at, from in order {
+    invariant next_terms.size == links.size
+    invariant every done in order[..at] {
+      is_early_at(links, component_of, term_of, next_terms, done)
+    }
+
     here = component_of[from]
-    for to in links[from] {
+    spec before = next_terms
+    for passed, to in links[from] {
+      invariant next_terms.size == links.size and next_terms[here] <= before[here]
+      invariant every other in 0..links.size { other == here or next_terms[other] == before[other] }
+      invariant every earlier in links[from][..passed] {
+        next_terms[here] <= min(term_of[earlier], next_terms[component_of[earlier]])
+      }
+
       next_terms[here] = min(next_terms[here], min(term_of[to], next_terms[component_of[to]]))
     }
   }
@@ -94,4 +111,21 @@ spec fn is_leveled_at(links: [List<Size>], component_of: [u32], levels: [u32], f
     and levels.size == links.size
     and 0 <= from < links.size
     and every to in links[from] { levels[component_of[to]] <= levels[component_of[from]] }
+}
+
+// Whether the next term of `from` is as early as each target's term, and as its next term.
+spec fn is_early_at(
+  links: [List<Size>],
+  component_of: [u32],
+  term_of: [Int],
+  next_terms: [Int],
+  from: Int,
+) -> Bool {
+  is_descending(links, component_of)
+    and term_of.size == links.size
+    and next_terms.size == links.size
+    and 0 <= from < links.size
+    and every to in links[from] {
+      next_terms[component_of[from]] <= min(term_of[to], next_terms[component_of[to]])
+    }
 }

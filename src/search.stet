@@ -33,7 +33,7 @@ pub type Search {
   claim @positions.size == @ranks.size and @expanded <= @visits.size
   claim @stored_ranks == @ranks
     or (@stored_ranks.is_empty() and every each in @ranks { each == rank.lowest })
-  claim are_below(@dead_ends, @ranks.size)
+  claim every goal in @dead_ends { goal < @ranks.size and @ranks[goal].has_floor(@floor) }
   claim every at, visit in @visits {
     visit.node < @positions.size and @positions[visit.node] == at
   }
@@ -77,10 +77,15 @@ pub fn Search.restart(edit self, starts: [Size], goals: [Size]) {
 
   @visits.clear()
   @expanded = 0
-  @floor = rank.highest
-  for goal in goals { @floor = @floor.floor_with(@rank_of(goal)) }
+  var floor = rank.highest
+  for at, goal in goals {
+    invariant every earlier in goals[..at] { @ranks[earlier].has_floor(floor) }
 
-  @dead_ends = goals.filter(goal => not @rank_of(goal).may_lead_to(@floor))
+    floor = floor.floor_with(@rank_of(goal))
+  }
+
+  @dead_ends = goals.filter(goal => not @rank_of(goal).may_lead_to(floor))
+  @floor = floor
   @starts = proof_only([])
   for start in starts { @add_start(start) }
 }
@@ -294,7 +299,7 @@ pub spec fn Search.depth_of(self, node: Size) -> Int {
 
 // Whether the search has found nodes nearest first. Adding a start partway through spoils that.
 pub spec fn Search.is_layered(self, links: [List<Size>]) -> Bool {
-  (every start in @starts { @depth_of(start) == 0 })
+  (every start in @starts { @is_within(start, 0) })
     // Nothing that's been found is more than one link deeper than a node in the queue.
     and (every queued in @expanded..@visits.size {
       every visit in @visits { visit.depth <= @visits[queued].depth + 1 }
@@ -304,8 +309,13 @@ pub spec fn Search.is_layered(self, links: [List<Size>]) -> Bool {
     })
     and links.size == @ranks.size
     and every at in 0..@expanded {
-      every next in links[@visits[at].node] { @depth_of(next) <= @visits[at].depth + 1 }
+      every next in links[@visits[at].node] { @is_within(next, @visits[at].depth + 1) }
     }
+}
+
+// Whether `node` is no deeper than `depth`, or can be ignored.
+spec fn Search.is_within(self, node: Size, depth: Int) -> Bool {
+  @depth_of(node) <= depth or not @can_find(node)
 }
 
 // Whether the search found `to` by way of `from`.

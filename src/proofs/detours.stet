@@ -105,7 +105,7 @@ proof fn no_detour_beats_search(
 ) {
   require are_inner_links(inner_links, links, is_retired), source < links.size
   require search.is_search_of(inner_links), search.is_layered(inner_links)
-  require search.starts == links[source], search.has_found(goal)
+  require search.starts == links[source], search.can_find(goal), search.has_found(goal)
   claim retiring.no_detour_is_shorter(
     edges_of(links),
     marked(is_retired),

@@ -25,7 +25,8 @@ proof fn missed_is_not_covered(search: Search, links: [List<Size>], goal: Size) 
 
 // A node's depth, but no more than `limit`. One that the search hasn't come to yet is at the limit.
 spec fn level_of(search: Search, limit: Int, node: Size) -> Int {
-  if search.has_met(node) { min(search.depth_of(node), limit) } else { limit }
+  if not search.can_find(node) { return 0 }
+  if search.has_found(node) { min(search.depth_of(node), limit) } else { limit }
 }
 
 // No link climbs more than one level, so no path gets to `goal` sooner than the search did. Each of
@@ -37,7 +38,8 @@ pub proof fn found_by_fewest_links(
   source: Size,
   goal: Size,
 ) {
-  require search.is_search_of(links), search.is_layered(links), search.has_found(goal)
+  require search.is_search_of(links), search.is_layered(links)
+  require search.can_find(goal), search.has_found(goal)
   require every edge in edges {
     if edge.0 == source { search.starts.has(edge.1) } else { has_link(links, edge.0, edge.1) }
   }
