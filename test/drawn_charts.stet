@@ -2,8 +2,8 @@
 
 import random
 import ./support/charts {
-  Chart, check_each_call, check_reducing, numbers_below, shuffled, turned, with_shortcuts,
-  with_shortcuts_everywhere,
+  Chart, Counts, check_each_call, check_reducing, check_retiring, numbers_below, shuffled, turned,
+  with_shortcuts, with_shortcuts_everywhere,
 }
 import ./support/plain { Edge }
 
@@ -69,6 +69,24 @@ fn bushy_tree(edit rng: random.Rng) -> Chart {
   Chart { nodes, edges }
 }
 
+// A tree in which many nodes lead to node 0, and that leads to a few branches. Each later node
+// hangs from the start of a branch, or from any node in one.
+fn retire_from_funnel(edit rng: random.Rng, shape: Str) {
+  (branch_count, first_source, source_count) = (rng.between(2, 4), 150_000, 100_000)
+  nodes = numbers_below(first_source + source_count)
+  edges = nodes[1..].map(node => {
+    if node <= branch_count { return (0, node) }
+    if node >= first_source { return (node, 0) }
+    (1 + rng.below(if rng.below(2) == 0 { branch_count } else { node - 1 }), node)
+  })
+
+  bridges = source_count * branch_count
+  counts = Counts { edges: edges.size - source_count - branch_count + bridges, bridges, dropped: 0 }
+  chart = Chart { nodes, edges }
+  _ = check_retiring(shape, chart, 0, counts)
+  _ = check_retiring("{shape}, turned and shuffled", shuffled(edit rng, turned(chart)), 0, counts)
+}
+
 fn check(edit rng: random.Rng, shape: Str, chart: Chart) {
   varied = shuffled(edit rng, turned(chart))
   for (title, form) in [("{shape}", chart), ("{shape}, turned and shuffled", varied)] {
@@ -83,5 +101,6 @@ fn main() {
     check(edit rng, "uneven terms {seed}", uneven_terms(edit rng))
     check(edit rng, "joined tracks {seed}", joined_tracks(edit rng))
     check(edit rng, "bushy tree {seed}", bushy_tree(edit rng))
+    retire_from_funnel(edit rng, "funnel {seed}")
   }
 }

@@ -1,11 +1,11 @@
 // Times plain charts in which many nodes lead to the same large part, which a search from each of
 // them mustn't go through. Each is also turned around, shuffled and given a few shortcuts.
 
-import leangraph { Bridge, Retirement }
+import leangraph { Bridge }
 import random
 import ./support/charts {
-  Chart, Fault, check_each_call, check_reducing, numbers_below, shuffled, timed, turned,
-  with_shortcuts, with_spare,
+  Chart, Counts, Fault, check_each_call, check_reducing, check_retiring, numbers_below, shuffled,
+  turned, with_shortcuts, with_spare,
 }
 
 // Many courses lead to one exam, which leads to many more. Each early course also points straight
@@ -65,23 +65,20 @@ fn reduce_each_form(edit rng: random.Rng, shape: Str, chart: Chart) {
   }
 }
 
-data Counts { edges: Size, bridges: Size, dropped: Size }
-
-fn check_retiring(shape: Str, chart: Chart, node: Int, expected: Counts) -> List<Bridge<Int>> {
-  Retirement { graph: lean, bridges, dropped } =
-    timed("{shape}, retire", chart, graph => graph.retire([node]))
-  alone = timed("{shape}, after_retiring", chart, graph => graph.after_retiring([node]))
-  counts = Counts { edges: lean.edges.size, bridges: bridges.size, dropped: dropped.size }
-  if counts != expected or alone.edges != lean.edges { fail Fault.wrong_answer }
-  bridges
-}
-
 fn retire_fork(edit rng: random.Rng, shape: Str, chart: Chart) {
   counts = Counts { edges: 600_000, bridges: 400_000, dropped: 0 }
   first = [200_001, 200_002].map(to => Bridge<Int> { edge: (0, to), path: [0, 200_000, to] })
   for (title, form) in each_form(edit rng, shape, chart) {
     bridges = check_retiring(title, form, 200_000, counts)
     if form == chart and bridges[..2] != first { fail Fault.wrong_answer }
+
+    // A shortcut over the retired node saves a bridge, and any other goes with that node.
+    varied = with_shortcuts(edit rng, form, 5)
+    saved = varied.spare.count(((from, to)) => from != 200_000 and to != 200_000)
+    _ = check_retiring("{title}, with shortcuts", varied, 200_000, Counts {
+      ..counts,
+      bridges: counts.bridges - saved,
+    })
   }
 }
 

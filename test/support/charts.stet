@@ -1,6 +1,6 @@
 // Varies large charts whose answers are known, and times the package's calls on them.
 
-import leangraph { Dropped, Graph }
+import leangraph { Bridge, Dropped, Graph, Retirement }
 import random
 import ./plain { Edge }
 
@@ -88,6 +88,18 @@ pub fn check_each_call(shape: Str, chart: Chart) {
       or not timed("{shape}, compare", chart, graph => lean.is_equivalent_to(graph)) {
     fail Fault.wrong_answer
   }
+}
+
+pub data Counts { edges: Size, bridges: Size, dropped: Size }
+
+// Times both calls that retire `node`, checks their counts, and returns the bridges.
+pub fn check_retiring(shape: Str, chart: Chart, node: Int, expected: Counts) -> List<Bridge<Int>> {
+  Retirement { graph: lean, bridges, dropped } =
+    timed("{shape}, retire", chart, graph => graph.retire([node]))
+  alone = timed("{shape}, after_retiring", chart, graph => graph.after_retiring([node]))
+  counts = Counts { edges: lean.edges.size, bridges: bridges.size, dropped: dropped.size }
+  if counts != expected or alone.edges != lean.edges { fail Fault.wrong_answer }
+  bridges
 }
 
 fn needed_edges(chart: Chart) -> List<Edge> {
