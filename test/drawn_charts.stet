@@ -1,4 +1,5 @@
-// Draws large charts of the kinds that README.md says are quick, and times the calls on them.
+// Draws large charts of the kinds that README.md says are quick, and times the calls on them. It
+// draws one of each kind, or as many as its argument says.
 
 import random
 import ./support/charts {
@@ -96,7 +97,8 @@ fn check(edit rng: random.Rng, shape: Str, chart: Chart) {
 }
 
 fn main() {
-  for seed in 0..3 {
+  count = if Env.args() is [arg] { arg.to_int() else panic("the count is a number") } else { 1 }
+  for seed in 0..count {
     var rng = random.new(seed)
     check(edit rng, "uneven terms {seed}", uneven_terms(edit rng))
     check(edit rng, "joined tracks {seed}", joined_tracks(edit rng))

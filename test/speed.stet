@@ -1,12 +1,15 @@
 // Checks that large charts of ordinary shapes are reduced in a time that's in step with their size,
 // and that a few of their nodes can be retired as quickly, or all but a few hundred.
 //
-// Each takes a second or two at most. The limit leaves room for a slow, busy machine, but not for a
+// Each takes a few seconds at most. The limit leaves room for a slow, busy machine, but not for a
 // search of the whole chart from each of its nodes, which can take minutes.
 
 import leangraph { Bridge, Dropped, Graph, Retirement }
 import random
-import ./support/charts { Chart, Fault, numbers_below, shuffled }
+import ./support/charts {
+  Chart, Fault, check_each_call, check_reducing, numbers_below, shuffled, turned, with_shortcuts,
+  with_spare,
+}
 import ./support/judge { Sample }
 import ./support/plain { Edge }
 
@@ -57,6 +60,13 @@ fn shared_library(count: Size) -> Chart {
   Chart { nodes: numbers_below(4 * count), edges: links + programs }
 }
 
+// Three terms, with every edge from one term to the next.
+fn joined_terms(width: Size) -> Chart {
+  edges = numbers_below(2 * width)
+    .flat_map(from => List.filled_by(width, at => (from, (from / width + 1) * width + at)))
+  Chart { nodes: numbers_below(3 * width), edges }
+}
+
 fn run(shape: Str, chart: Chart) {
   start = Clock.monotonic()
   graph = Graph<Int>.new(chart.nodes, chart.edges)
@@ -74,6 +84,15 @@ fn run_in_each_order(edit rng: random.Rng, shape: Str, chart: Chart) {
   run(shape, chart)
   run("{shape}, edges reversed", Chart { ..chart, edges: chart.edges.reversed() })
   run("{shape}, shuffled", shuffled(edit rng, chart))
+}
+
+// Nothing that has 8,000,000 edges is quick, so this chart gets just a few forms.
+fn reduce_joined_terms(edit rng: random.Rng) {
+  chart = joined_terms(2_000)
+  _ = check_reducing("joined terms", chart)
+  _ = check_reducing("joined terms, with a shortcut", with_spare(chart, [(0, 4_000)]))
+  varied = shuffled(edit rng, with_shortcuts(edit rng, turned(chart), 5))
+  check_each_call("joined terms, turned and shuffled, with shortcuts", varied)
 }
 
 // Each odd node is on a loop with the next node, and both lead to the next odd one. The edges
@@ -162,4 +181,6 @@ fn main() {
   retire_few_and_most(edit rng, "terms of 50", terms(edit rng, 200_000, 50, 3))
   retire_few_and_most(edit rng, "electives", electives(100_000))
   retire_few_and_most(edit rng, "tracks", tracks(100_000))
+
+  reduce_joined_terms(edit rng)
 }

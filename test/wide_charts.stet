@@ -42,13 +42,6 @@ fn three_levels(count: Size) -> Chart {
   Chart { nodes: numbers_below(3 * count + 1), edges }
 }
 
-// Three terms, with every edge from one term to the next.
-fn joined_terms(width: Size) -> Chart {
-  edges = numbers_below(2 * width)
-    .flat_map(from => List.filled_by(width, at => (from, (from / width + 1) * width + at)))
-  Chart { nodes: numbers_below(3 * width), edges }
-}
-
 fn each_form(edit rng: random.Rng, shape: Str, chart: Chart) -> List<(Text, Chart)> {
   [
     ("{shape}", chart),
@@ -82,15 +75,6 @@ fn retire_fork(edit rng: random.Rng, shape: Str, chart: Chart) {
   }
 }
 
-// Each call takes seconds on 8,000,000 edges, so this chart gets fewer forms.
-fn reduce_joined_terms(edit rng: random.Rng) {
-  chart = joined_terms(2_000)
-  _ = check_reducing("joined terms", chart)
-  _ = check_reducing("joined terms, with a shortcut", with_spare(chart, [(0, 4_000)]))
-  varied = shuffled(edit rng, with_shortcuts(edit rng, turned(chart), 5))
-  check_each_call("joined terms, turned and shuffled, with shortcuts", varied)
-}
-
 fn main() {
   var rng = random.new(1)
   reduce_each_form(edit rng, "milestone", milestone(100_000))
@@ -108,6 +92,4 @@ fn main() {
     reduce_each_form(edit rng, shape, chart)
     _ = check_reducing("{shape}, with a shortcut", with_spare(chart, [shortcut]))
   }
-
-  reduce_joined_terms(edit rng)
 }
