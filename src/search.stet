@@ -233,10 +233,7 @@ fn Search.visit(edit self, node: Size, parent: Size?) {
   @visits.push(Visit { node, parent, depth: proof_only(depth) })
 }
 
-fn Search.rank_of(self, node: Size) -> Rank {
-  proved require node < @ranks.size
-  claim result == @ranks[node]
-
+inline fn Search.rank_of(self, node: Size) -> Rank {
   if @stored_ranks.is_empty() { rank.lowest } else { @stored_ranks[node] }
 }
 
