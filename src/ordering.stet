@@ -25,7 +25,6 @@ pub fn left_out<T: Equal + Copy + Owned>(part: [T], whole: [T]) -> List<T> {
     invariant matched == whole[..at].filter(other => part.has(other)).size
     invariant missing == whole[..at].filter(other => not part.has(other))
 
-    proof kept_item_is_next(part, whole, at)
     if matched < part.size and part[matched] == item { matched += 1 } else { missing.push(item) }
   }
 
@@ -55,19 +54,6 @@ pub proof fn nothing_to_remove<T: Equal + Copy>(items: [T]) {
 // Whether `part` is what's left of `whole` when some items are taken out, and none is moved.
 pub spec fn keeps_order<T: Equal + Copy>(part: [T], whole: [T]) -> Bool {
   part == whole.filter(item => part.has(item))
-}
-
-// If `part` has an item of `whole`, it comes just after the earlier ones that `part` has.
-proof fn kept_item_is_next<T: Equal + Copy>(part: [T], whole: [T], at: Int) {
-  require keeps_order(part, whole), 0 <= at < whole.size
-  claim if part.has(whole[at]) {
-    next = whole[..at].filter(item => part.has(item)).size
-    next < part.size and part[next] == whole[at]
-  }
-
-  prove whole == whole[..at] + whole[at..]
-
-  filter_join(whole[..at], whole[at..], item => part.has(item))
 }
 
 pub proof fn order_carries_through<T: Equal + Copy>(part: [T], middle: [T], whole: [T]) {

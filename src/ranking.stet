@@ -68,19 +68,15 @@ fn next_terms_of(
 
   var next_terms = List.filled(links.size, rank.last_term)
   for at, from in order {
-    invariant next_terms.size == links.size
     invariant every done in order[..at] {
       is_early_at(links, component_of, term_of, next_terms, done)
     }
 
     here = component_of[from]
     spec before = next_terms
-    for passed, to in links[from] {
+    for to in links[from] {
       invariant next_terms.size == links.size and next_terms[here] <= before[here]
       invariant every other in 0..links.size { other == here or next_terms[other] == before[other] }
-      invariant every earlier in links[from][..passed] {
-        next_terms[here] <= min(term_of[earlier], next_terms[component_of[earlier]])
-      }
 
       next_terms[here] = min(next_terms[here], min(term_of[to], next_terms[component_of[to]]))
     }
