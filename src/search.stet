@@ -227,7 +227,7 @@ fn Search.follow(edit self, links: ProofOnly<List<List<Size>>>, targets: [Size])
 fn Search.visit(edit self, node: Size, parent: Size?) {
   proved require node < @ranks.size, if parent is some(at) { at < @visits.size }
 
-  if not @rank_of(node).may_reach(@floor) or @positions[node] is not none { return }
+  if @positions[node] is not none or not @rank_of(node).may_reach(@floor) { return }
   @positions[node] = @visits.size
   spec depth = if parent is some(at) { @visits[at].depth + 1 } else { 0 }
   @visits.push(Visit { node, parent, depth: proof_only(depth) })
