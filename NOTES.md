@@ -27,4 +27,4 @@ None.
 - An edge with a retired end just goes, and isn't listed as dropped.
 - Retiring fails on the first node that the graph lacks, and then on the first pin that isn't an input edge or has a retired end. If both of its ends are retired, the failure names its start.
 - Retiring nothing gives exactly the graph and the dropped edges that reducing gives.
-- Neither retiring a few nodes nor keeping a few hundred works out every relation in the chart. Very large loops and long shortcuts may take quadratic time.
+- Neither retiring a few nodes nor keeping a few hundred works out every relation in the chart. A call may take quadratic time only outside the limits that README.md gives under "Large graphs".
