@@ -248,10 +248,9 @@ pub fn Graph.thinned(self, pinned: [(N, N)] = [], unwanted: [(N, N)] = []) -> Gr
     identical(result, wanted.without_spare_edges(pinned))
   }
 
-  // Hashing millions of edges takes longer than thinning them, so it's done only if it's needed.
-  all_edges = if pinned.is_empty() and unwanted.is_empty() { Set<(N, N)>() } else { Set.of(@edges) }
+  lacking = @unknown_among(pinned + unwanted)
   for edge in pinned {
-    if not all_edges.has(edge) { fail UnknownPin { edge } }
+    if lacking.has(edge) { fail UnknownPin { edge } }
   }
 
   // This saves building the graph again, and ranking its nodes for the search below.
@@ -259,7 +258,7 @@ pub fn Graph.thinned(self, pinned: [(N, N)] = [], unwanted: [(N, N)] = []) -> Gr
 
   pins = Set.of(pinned)
   for edge in unwanted {
-    if not all_edges.has(edge) { fail UnknownUnwanted { edge } }
+    if lacking.has(edge) { fail UnknownUnwanted { edge } }
     if pins.has(edge) { fail PinnedUnwanted { edge } }
   }
 
@@ -344,9 +343,9 @@ pub fn Graph.after_retiring(self, retired: [N], pinned: [(N, N)] = []) -> Graph<
   }
 
   gone = Set.of(retired)
-  all_edges = Set.of(@edges)
+  lacking = @unknown_among(pinned)
   for edge in pinned {
-    if not all_edges.has(edge) { fail UnknownPin { edge } }
+    if lacking.has(edge) { fail UnknownPin { edge } }
     if gone.has(edge.0) { fail RetiredPin { node: edge.0, edge } }
     if gone.has(edge.1) { fail RetiredPin { node: edge.1, edge } }
   }
@@ -382,6 +381,20 @@ pub fn Graph.difference_from(self, other: Graph<N>) -> Difference<N>? {
   none
 }
 
+// Returns those of `edges` that the graph lacks. A Set of its own edges could be far larger.
+fn Graph.unknown_among(self, edges: [(N, N)]) -> Set<(N, N)> {
+  claim every edge in edges { result.has(edge) == not @edges.has(edge) }
+
+  var unknown = Set.of(edges)
+  for at, edge in @edges {
+    invariant every other in edges { unknown.has(other) == not @edges[..at].has(other) }
+
+    unknown.swap_remove(edge)
+  }
+
+  unknown
+}
+
 fn Graph.without_spare_edges(self, pinned: [(N, N)]) -> Graph<N> {
   proved require is_subset(pinned, @edges)
   claim result.is_reduction_of(self, pinned)
@@ -391,7 +404,8 @@ fn Graph.without_spare_edges(self, pinned: [(N, N)]) -> Graph<N> {
   prove mirror.mirrors(@numbers, pinned, edges_of(pins))
   proof adjacency.bounded_is_closed(@links)
   thinning.thin(edit links, pins)
-  edges = numbering.edges_among(@numbers, @edges, links)
+  proof adjacency.bounded_is_closed(links)
+  edges = numbering.edges_among(@numbers, @edges, @links, links)
   proof mirror.reduction_carries_over(
     @nodes,
     @numbers,

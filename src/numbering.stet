@@ -3,7 +3,7 @@
 // An importer's prover repeats these proofs for its own type of node, so they spell out more steps
 // than the types here need.
 
-import ./adjacency { edges_of, has_link }
+import ./adjacency { edges_of, has_link, is_closed }
 import ./mirror { are_known, is_in_order, is_numbering, mirrors }
 import ./ordering { has_no_repeats, keeps_order, without_repeats }
 
@@ -59,12 +59,15 @@ pub fn numbered<N: Key + Copy + Owned>(
   edges.map(((from, to)) => (numbers[from], numbers[to]))
 }
 
-// Returns those of `edges` that `links` has, in their order.
+// Returns those of `edges` that `links` has, in their order. `all_links` has them all.
 pub fn edges_among<N: Key + Copy + Owned>(
   numbers: Map<N, Size>,
   edges: [(N, N)],
+  all_links: [List<Size>],
   links: [List<Size>],
 ) -> List<(N, N)> {
+  proved require mirrors(numbers, edges, edges_of(all_links)), all_links.size == links.size
+  proved require is_closed(all_links), is_closed(links)
   proved require are_known(numbers, edges), every _, number in numbers { number < links.size }
   claim every edge: (N, N) {
     result.has(edge) == (edges.has(edge) and edges_of(links).has(mirror.pair_of(numbers, edge)))
@@ -73,6 +76,37 @@ pub fn edges_among<N: Key + Copy + Owned>(
   claim keeps_order(result, edges)
   claim if has_no_repeats(edges) { has_no_repeats(result) }
 
-  targets = links.map(row => Set.of(row))
-  edges.filter(((from, to)) => targets[numbers[from]].has(numbers[to]))
+  lost = lost_targets(all_links, links)
+  edges.filter(((from, to)) => not lost[numbers[from]].has(numbers[to]))
+}
+
+// Returns the targets that each node has in `before`, and not in `after`.
+fn lost_targets(before: [List<Size>], after: [List<Size>]) -> List<Set<Size>> {
+  proved require is_closed(before), is_closed(after), before.size == after.size
+  claim result.size == before.size
+  claim every from, targets in result {
+    every to in before[from] { targets.has(to) == not after[from].has(to) }
+  }
+
+  var lost = List<Set<Size>>(), last_source = List<Size?>.filled(after.size, none)
+  for from, targets in after {
+    invariant lost.size == from and last_source.size == after.size
+    invariant every source in last_source {
+      if source is some(node) { node < from }
+    }
+
+    invariant every done, gone in lost {
+      every to in before[done] { gone.has(to) == not after[done].has(to) }
+    }
+
+    for at, to in targets {
+      invariant every node, source in last_source { (source == from) == targets[..at].has(node) }
+
+      last_source[to] = from
+    }
+
+    lost.push(Set.of(before[from].filter(to => last_source[to] != from)))
+  }
+
+  lost
 }
