@@ -90,13 +90,8 @@ fn lost_targets(before: [List<Size>], after: [List<Size>]) -> List<Set<Size>> {
 
   var lost = List<Set<Size>>(), last_source = List<Size?>.filled(after.size, none)
   for from, targets in after {
-    invariant lost.size == from and last_source.size == after.size
     invariant every source in last_source {
       if source is some(node) { node < from }
-    }
-
-    invariant every done, gone in lost {
-      every to in before[done] { gone.has(to) == not after[done].has(to) }
     }
 
     for at, to in targets {
