@@ -227,7 +227,7 @@ And of retiring:
 - The wording of a failure's message.
 - Speed, and only on some shapes. The times above were measured by hand.
   - test/speed.stet allows 15 s to reduce each of several trees and layered charts of 200,000 nodes or more, and 10 s to retire a few of their nodes or all but 300. It allows 10 s for a chart with 99,999 unwanted edges, and for one with 8,000,000 edges.
-  - test/wide_charts.stet allows 10 s for each call on a milestone, on two wide trees and on tracks that start apart, each also turned around, shuffled and with shortcuts. test/drawn_charts.stet does that for random trees and charts in terms. slow/drawn_charts.sh draws more of them, and the gate doesn't run it.
+  - test/wide_charts.stet and test/lean_charts.stet allow 10 s for each call on a milestone, on two wide trees and on tracks that start apart, each also turned around, shuffled and with shortcuts. test/drawn_charts.stet does that for random trees and charts in terms. slow/drawn_charts.sh draws more of them, and the gate doesn't run it.
 
 The tests also check the proved rules, in case a claim says the wrong thing.
 - tests/ compares the package with a plain model, on random graphs of up to 40 nodes, and on every graph of three nodes with every choice of pins, every choice of unwanted edges, and every choice of nodes to retire.

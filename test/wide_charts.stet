@@ -4,8 +4,8 @@
 import leangraph { Bridge }
 import random
 import ./support/charts {
-  Chart, Counts, Fault, check_each_call, check_reducing, check_retiring, numbers_below, shuffled,
-  turned, with_shortcuts, with_spare,
+  Chart, Counts, Fault, check_retiring, each_form, numbers_below, reduce_each_form, with_shortcuts,
+  with_spare,
 }
 
 // Many courses lead to one exam, which leads to many more. Each early course also points straight
@@ -23,39 +23,6 @@ fn fork(count: Size) -> Chart {
     + [(count, count + 1), (count, count + 2)]
     + List.filled_by(count, at => (count + 1, count + 3 + at))
   Chart { nodes: numbers_below(2 * count + 3), edges }
-}
-
-// The second track starts halfway along the first, and at each step a course leads to both.
-fn staggered_tracks(count: Size) -> Chart {
-  edges = List.filled_by(2 * count - 1, at => (at, at + 1))
-    + List.filled_by(count - 1, at => (2 * count + at, 2 * count + at + 1))
-    + numbers_below(count)
-      .flat_map(at => [(3 * count + at, count + at), (3 * count + at, 2 * count + at)])
-  Chart { nodes: numbers_below(4 * count), edges }
-}
-
-// Many nodes each lead to a leaf of their own, and to one node that leads to many more.
-fn three_levels(count: Size) -> Chart {
-  edges = List.filled_by(count, at => (at, Int(count)))
-    + List.filled_by(count, at => (Int(count), count + 1 + at))
-    + List.filled_by(count, at => (at, 2 * count + 1 + at))
-  Chart { nodes: numbers_below(3 * count + 1), edges }
-}
-
-fn each_form(edit rng: random.Rng, shape: Str, chart: Chart) -> List<(Text, Chart)> {
-  [
-    ("{shape}", chart),
-    ("{shape}, turned", turned(chart)),
-    ("{shape}, shuffled", shuffled(edit rng, chart)),
-    ("{shape}, turned and shuffled", shuffled(edit rng, turned(chart))),
-  ]
-}
-
-fn reduce_each_form(edit rng: random.Rng, shape: Str, chart: Chart) {
-  for (title, form) in each_form(edit rng, shape, chart) {
-    _ = check_reducing(title, form)
-    check_each_call("{title}, with shortcuts", with_shortcuts(edit rng, form, 5))
-  }
 }
 
 fn retire_fork(edit rng: random.Rng, shape: Str, chart: Chart) {
@@ -84,12 +51,4 @@ fn main() {
 
   retire_fork(edit rng, "fork", fork(200_000))
   reduce_each_form(edit rng, "fork", fork(200_000))
-
-  for (shape, chart, shortcut) in [
-    ("staggered tracks", staggered_tracks(100_000), (0, 2)),
-    ("three levels", three_levels(200_000), (0, 200_001)),
-  ] {
-    reduce_each_form(edit rng, shape, chart)
-    _ = check_reducing("{shape}, with a shortcut", with_spare(chart, [shortcut]))
-  }
 }

@@ -90,6 +90,23 @@ pub fn check_each_call(shape: Str, chart: Chart) {
   }
 }
 
+pub fn each_form(edit rng: random.Rng, shape: Str, chart: Chart) -> List<(Text, Chart)> {
+  [
+    ("{shape}", chart),
+    ("{shape}, turned", turned(chart)),
+    ("{shape}, shuffled", shuffled(edit rng, chart)),
+    ("{shape}, turned and shuffled", shuffled(edit rng, turned(chart))),
+  ]
+}
+
+// Times each form of the chart, both as it is and with a few shortcuts.
+pub fn reduce_each_form(edit rng: random.Rng, shape: Str, chart: Chart) {
+  for (title, form) in each_form(edit rng, shape, chart) {
+    _ = check_reducing(title, form)
+    check_each_call("{title}, with shortcuts", with_shortcuts(edit rng, form, 5))
+  }
+}
+
 pub data Counts { edges: Size, bridges: Size, dropped: Size }
 
 // Times both calls that retire `node`, checks their counts, and returns the bridges.
