@@ -1,5 +1,6 @@
 import leangraph { Graph }
 import ./model { Node }
+import ./spelling { chart }
 
 test "loops through the same nodes are equivalent, though they share no edge" {
   clockwise = Graph<Text>.new(["a", "b", "c"], [("a", "b"), ("b", "c"), ("c", "a")])
@@ -14,6 +15,17 @@ test "a node that only one graph has matters only if it has an edge" {
   large = Graph<Int>.new([1, 2, 3], [(1, 2), (2, 3)])
   expect small.difference_from(large) == :only_in_other(2, 3)
   expect large.difference_from(small) == :only_here(2, 3)
+}
+
+test "a lone node is as good as no node, unless it points to itself" {
+  empty = chart("", "")
+  expect chart("A", "").is_equivalent_to(empty)
+  expect not chart("A", "AA").is_equivalent_to(empty)
+  expect chart("A", "AA").difference_from(empty) == :only_here('A', 'A')
+}
+
+test "of several differences, the one that's named starts at the earliest node" {
+  expect chart("ABCD", "CD AB").difference_from(chart("ABCD", "")) == :only_here('A', 'B')
 }
 
 // The graphs share edges, or they would seldom be equivalent.

@@ -1,4 +1,4 @@
-import leangraph { Graph }
+import leangraph { Dropped, Graph }
 import ./model { Node, NodeCount }
 
 test "a path is a shortest one, and follows the arrows" {
@@ -13,6 +13,16 @@ test "a node reaches itself only around a loop" {
   expect graph.path(1, 1) == [1, 2, 1]
   expect graph.path(4, 4) == [4, 4]
   expect graph.path(3, 3) is none
+}
+
+test "past a node with many edges, `path` and `reduce` may pick different shortest paths" {
+  numbers = List.filled_by(100, at => "{at + 1}")
+  fan: List<(Text, Text)> = numbers.reversed().map(number => ("H", number))
+  edges: List<(Text, Text)> = [("S", "H")] + fan + [("1", "T"), ("100", "T"), ("S", "T")]
+  reduction = Graph<Text>.new(["S", "H", "T"] + numbers, edges).reduce()
+
+  expect reduction.dropped == [Dropped<Text> { edge: ("S", "T"), path: ["S", "H", "1", "T"] }]
+  expect reduction.graph.path("S", "T") == ["S", "H", "100", "T"]
 }
 
 fn expect_shortest_paths(nodes: [Int], edges: [(Int, Int)]) {

@@ -1,5 +1,6 @@
 import leangraph { Dropped, Graph, UnknownPin }
 import ./model { Node, NodeCount }
+import ./spelling { arrows, chart, explained }
 
 fn kept(edges: [(Int, Int)], pinned: [(Int, Int)] = []) -> List<(Int, Int)> {
   Graph<Int>.new(model.numbers_below(7), edges).reduce(pinned).graph.edges
@@ -45,6 +46,12 @@ test "a loop loses its chords" {
 test "an edge from a node to itself goes only if a longer loop replaces it" {
   expect kept([(0, 0), (0, 1)]) == [(0, 0), (0, 1)]
   expect kept([(0, 0), (0, 1), (1, 0)]) == [(0, 1), (1, 0)]
+}
+
+test "a pinned edge from a node to itself stays on a longer loop" {
+  reduction = chart("AB", "AA AB BA BB").reduce(arrows("AA"))
+  expect reduction.graph.edges == arrows("AA AB BA")
+  expect reduction.dropped.map(dropped => explained(dropped.edge, dropped.path)) == ["BB by BAB"]
 }
 
 test "a replacement path doesn't use another dropped edge" {

@@ -53,6 +53,18 @@ test "inside a loop, the input's edges come before bridges" {
     == Answer { nodes: "ABC", edges: "AB BC BA CB", bridges: ["BA by BXA", "CB by CYB"] }
 }
 
+test "a bridge can close a loop that replaces an edge from a node to itself" {
+  expect answer(chart("ABX", "AA AB BX XA"), "X")
+    == Answer { nodes: "AB", edges: "AB BA", bridges: ["BA by BXA"], dropped: ["AA by ABA"] }
+}
+
+test "a pin lasts for one call" {
+  lean = chart("ABCD", "AB BC AC CD").thinned(arrows("AC"))
+  expect lean.edges == arrows("AB BC AC CD")
+  expect answer(lean, "D") == Answer { nodes: "ABC", edges: "AB BC", dropped: ["AC by ABC"] }
+  expect answer(lean, "D", pinned: "AC") == Answer { nodes: "ABC", edges: "AB BC AC" }
+}
+
 // Returns the failure's message.
 fn refusal(retired: Str, pinned: Str) -> Text {
   _ = with_shortcut().retire(letters(retired), arrows(pinned)) catch e { return "{e}" }

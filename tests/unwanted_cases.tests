@@ -64,6 +64,11 @@ test "unwanted edges can't replace each other, and the first that has no path is
   expect graph.reduce(unwanted: arrows("AC BA")) fails NeededUnwanted { edge: ('B', 'A') }
 }
 
+test "the needed edge that's named is the first in the list, whichever node it starts at" {
+  graph = chart("ABCD", "CD AB")
+  expect graph.reduce(unwanted: arrows("CD AB")) fails NeededUnwanted { edge: ('C', 'D') }
+}
+
 test "a shortcut can be spared only while the way around it is wanted" {
   graph = chart("ABC", "AB BC AC")
   expect graph.reduce(unwanted: arrows("AC AB")) fails NeededUnwanted { edge: ('A', 'C') }
