@@ -6,6 +6,8 @@ pub module
 
 must terminate
 
+part src/graph/failures, src/graph/promises, src/graph/rebuilding, src/graph/searching
+
 import ./src/adjacency { edges_of, marked }
 import ./src/bridging
 import ./src/detours
@@ -56,67 +58,6 @@ pub data Bridge<N: Owned> { edge: (N, N), path: List<N> }
 
 // A `(from, to)` pair of which `from` reaches `to` in just one of two graphs.
 pub type Difference<N: Owned> = only_here(N, N) | only_in_other(N, N)
-
-// One end of `edge` is `node`, which isn't among the graph's nodes.
-pub data UnknownNode<N: Owned> { node: N, edge: (N, N) }
-
-UnknownNode<N: Owned + Shown> is Shown {
-  fn text(self) -> Text {
-    "the edge from {@edge.0} to {@edge.1} names an unknown node, {@node}"
-  }
-}
-
-// An edge was pinned, but the graph doesn't have it.
-pub data UnknownPin<N: Owned> { edge: (N, N) }
-
-UnknownPin<N: Owned + Shown> is Shown {
-  fn text(self) -> Text {
-    "the pinned edge from {@edge.0} to {@edge.1} isn't in the graph"
-  }
-}
-
-// An edge was unwanted, but the graph doesn't have it.
-pub data UnknownUnwanted<N: Owned> { edge: (N, N) }
-
-UnknownUnwanted<N: Owned + Shown> is Shown {
-  fn text(self) -> Text {
-    "the unwanted edge from {@edge.0} to {@edge.1} isn't in the graph"
-  }
-}
-
-// An edge was both pinned and unwanted.
-pub data PinnedUnwanted<N: Owned> { edge: (N, N) }
-
-PinnedUnwanted<N: Owned + Shown> is Shown {
-  fn text(self) -> Text {
-    "the edge from {@edge.0} to {@edge.1} is both pinned and unwanted"
-  }
-}
-
-// An edge was unwanted, but without the unwanted edges its start wouldn't reach its end.
-pub data NeededUnwanted<N: Owned> { edge: (N, N) }
-
-NeededUnwanted<N: Owned + Shown> is Shown {
-  fn text(self) -> Text {
-    "no path of wanted edges replaces the unwanted edge from {@edge.0} to {@edge.1}"
-  }
-}
-
-// A node was to be retired, but the graph doesn't have it.
-pub data UnknownRetiree<N: Owned> { node: N }
-
-UnknownRetiree<N: Owned + Shown> is Shown {
-  fn text(self) -> Text { "the node to retire, {@node}, isn't in the graph" }
-}
-
-// An edge was pinned, but `node`, which is one of its ends, was to be retired.
-pub data RetiredPin<N: Owned> { node: N, edge: (N, N) }
-
-RetiredPin<N: Owned + Shown> is Shown {
-  fn text(self) -> Text {
-    "the pinned edge from {@edge.0} to {@edge.1} has a retired end, {@node}"
-  }
-}
 
 // Builds a graph. A node or an edge that's given twice counts once. An edge can't introduce a node,
 // or a misspelled name would silently cut a chain in two.
@@ -379,314 +320,4 @@ pub fn Graph.difference_from(self, other: Graph<N>) -> Difference<N>? {
   if other.find_unimplied(@edges) is some((from, to)) { return :only_here(from, to) }
   if @find_unimplied(other.edges) is some((from, to)) { return :only_in_other(from, to) }
   none
-}
-
-// Returns those of `edges` that the graph lacks. A Set of its own edges could be far larger.
-fn Graph.unknown_among(self, edges: [(N, N)]) -> Set<(N, N)> {
-  claim every edge in edges { result.has(edge) == not @edges.has(edge) }
-
-  var unknown = Set.of(edges)
-  for at, edge in @edges {
-    invariant every other in edges { unknown.has(other) == not @edges[..at].has(other) }
-
-    unknown.swap_remove(edge)
-  }
-
-  unknown
-}
-
-fn Graph.without_spare_edges(self, pinned: [(N, N)]) -> Graph<N> {
-  proved require is_subset(pinned, @edges)
-  claim result.is_reduction_of(self, pinned)
-
-  var links = copy @links
-  pins = numbering.links_of(@numbers, Set.of(pinned).into_list())
-  prove mirror.mirrors(@numbers, pinned, edges_of(pins))
-  proof adjacency.bounded_is_closed(@links)
-  thinning.thin(edit links, pins)
-  proof adjacency.bounded_is_closed(links)
-  edges = numbering.edges_among(@numbers, @edges, @links, links)
-  proof mirror.reduction_carries_over(
-    @nodes,
-    @numbers,
-    @edges,
-    edges_of(@links),
-    edges,
-    edges_of(links),
-  )
-
-  // A pin or a needed edge is one in the numbered graph too.
-  prove every edge in edges { pinned.has(edge) or is_needed(edges, edge) } by {
-    pair = mirror.pair_of(@numbers, edge)
-    prove edges_of(links).has(pair)
-    prove edges_of(pins).has(pair) or is_needed(edges_of(links), pair)
-    mirror.edge_carries_over(@nodes, @numbers, pinned, edges_of(pins), edge)
-  }
-
-  // Thinning has shuffled `links`, so they're built again in the order of `edges`.
-  Graph { ..self, edges, links: numbering.links_of(@numbers, edges) }
-}
-
-// Returns the graph that the user would have, had they never drawn the `unwanted` edges.
-fn Graph.without_edges(self, unwanted: [(N, N)]) -> Graph<N> {
-  claim result.nodes == @nodes and result.edges == apart_from(@edges, unwanted)
-  claim keeps_order(result.edges, @edges)
-
-  gone = Set.of(unwanted)
-  edges = @edges.filter(edge => not gone.has(edge))
-  Graph { ..self, edges, links: numbering.links_of(@numbers, edges) }
-}
-
-// Returns the first of `edges` for which this graph has no path, if there is one.
-fn Graph.first_unimplied(self, edges: [(N, N)]) -> (N, N)? {
-  proved require mirror.are_known(@numbers, edges)
-  claim if result is some(edge) {
-    is_first_unimplied(@edges, edges, edge)
-  } else {
-    reach.implies(@edges, edges)
-  }
-
-  proof mirror.reach_carries_over(@nodes, @numbers, @edges, edges_of(@links))
-  proof adjacency.bounded_is_closed(@links)
-  edges[try queries.first_unreachable(@links, numbering.numbered(@numbers, edges))]
-}
-
-// Returns one of `edges` for which this graph has no path, if there is one.
-fn Graph.find_unimplied(self, edges: [(N, N)]) -> (N, N)? {
-  claim if result is some((from, to)) {
-    reaches(edges, from, to) and not reaches(@edges, from, to)
-  } else {
-    every from: N, to: N {
-      if reaches(edges, from, to) { reaches(@edges, from, to) }
-    }
-  }
-
-  proof mirror.reach_carries_over(@nodes, @numbers, @edges, edges_of(@links))
-  proof reach.implies_itself(edges)
-  for edge in edges {
-    if not @numbers.has(edge.0) or not @numbers.has(edge.1) { return edge }
-  }
-
-  proof adjacency.bounded_is_closed(@links)
-  pairs = numbering.numbered(@numbers, edges)
-  if queries.find_unreachable(@links, pairs) is some(at) { return edges[at] }
-  proof reach.implied_reaches(@edges, edges)
-  none
-}
-
-fn Graph.needed_bridges(self, retired: [N]) -> List<(N, N)> {
-  claim is_bridging(result, @edges, retired) and @sorts(result)
-
-  is_retired = @marks_for(retired)
-  proof adjacency.bounded_is_closed(@links)
-  pairs = bridging.bridges_of(@links, is_retired)
-  bridges = pairs.map(((from, to)) => (@nodes[from], @nodes[to]))
-  prove mirror.is_numbered(@numbers, bridges, pairs)
-  proof mirror.bridging_carries_over(
-    @nodes,
-    @numbers,
-    @edges,
-    edges_of(@links),
-    retired,
-    marked(is_retired),
-    bridges,
-    pairs,
-  )
-  bridges
-}
-
-// Returns the remaining nodes, with all the edges between them and then `bridges`.
-fn Graph.with_bridges(self, retired: [N], bridges: [(N, N)]) -> Graph<N> {
-  proved require @sorts(bridges),
-    every edge in bridges { retiring.is_bridge(@edges, retired, edge) }
-  claim result.nodes == @nodes.filter(node => not retired.has(node))
-  claim result.edges == avoiding(@edges, retired) + bridges
-
-  gone = Set.of(retired)
-  remaining = @nodes.filter(node => not gone.has(node))
-  (nodes, numbers) = numbering.number_nodes(remaining)
-  proof ordering.nothing_to_remove(remaining)
-  edges = @edges_avoiding(retired) + bridges
-  prove has_no_repeats(bridges)
-  prove has_no_repeats(edges)
-  prove every node: N {
-    numbers.has(node) == (@numbers.has(node) and not retired.has(node))
-  } by {
-    prove @numbers.has(node) == @nodes.has(node)
-  }
-
-  prove mirror.are_known(numbers, avoiding(@edges, retired))
-  prove mirror.are_known(numbers, bridges)
-  prove mirror.are_known(numbers, edges)
-  links = numbering.links_of(numbers, edges)
-  Graph { nodes, edges, numbers, links }
-}
-
-fn Graph.edges_avoiding(self, retired: [N]) -> List<(N, N)> {
-  claim result == avoiding(@edges, retired) and has_no_repeats(result)
-
-  gone = Set.of(retired)
-  @edges.filter(((from, to)) => not gone.has(from) and not gone.has(to))
-}
-
-// Says for each node, by its number, whether it's retired.
-fn Graph.marks_for(self, retired: [N]) -> List<Bool> {
-  claim result.size == @nodes.size and mirror.mirrors_nodes(@numbers, retired, marked(result))
-
-  gone = Set.of(retired)
-  @nodes.map(node => gone.has(node))
-}
-
-fn Graph.bridges_for(self, retired: [N], edges: [(N, N)]) -> List<Bridge<N>> {
-  proved require mirror.are_known(@numbers, edges)
-  proved require every edge in edges { has_detour(@edges, retired, edge.0, edge.1) }
-  claim result.size == edges.size
-  claim every at, edge in edges {
-    result[at].edge == edge and is_shortest_detour(@edges, retired, result[at].path, edge.0, edge.1)
-  }
-
-  is_retired = @marks_for(retired)
-  spec pairs = edges_of(@links)
-  spec numbers = marked(is_retired)
-  prove every edge in edges {
-    has_detour(pairs, numbers, @numbers[edge.0], @numbers[edge.1])
-  } by {
-    mirror.detour_carries_over(@nodes, @numbers, @edges, pairs, retired, numbers, edge.0, edge.1)
-  }
-
-  proof adjacency.bounded_is_closed(@links)
-  var bridges = List<Bridge<N>>()
-  paths = detours.shortest_detours(@links, is_retired, numbering.numbered(@numbers, edges))
-
-  // As in `replacements`, each path is freed once it has been named.
-  for at, path in take paths {
-    invariant bridges.size == at
-    invariant every done, edge in edges[..at] {
-      bridges[done].edge == edge
-        and is_shortest_detour(@edges, retired, bridges[done].path, edge.0, edge.1)
-    }
-
-    (from, to) = edges[at]
-    proof mirror.path_is_known(@nodes, @numbers, @edges, pairs, path)
-    names = path.map(number => @nodes[number])
-    proof mirror.shortest_detour_carries_over(
-      @nodes, @numbers, @edges, pairs, retired, numbers, path, names, from, to,
-    )
-    bridges.push(Bridge { edge: (from, to), path: names })
-  }
-
-  bridges
-}
-
-fn Graph.replacements(self, edges: [(N, N)]) -> List<Dropped<N>> {
-  proved require reach.implies(@edges, edges)
-  claim result.size == edges.size
-  claim every at, edge in edges {
-    result[at].edge == edge and is_shortest_path(@edges, result[at].path, edge.0, edge.1)
-  }
-
-  proof mirror.reach_carries_over(@nodes, @numbers, @edges, edges_of(@links))
-  proof adjacency.bounded_is_closed(@links)
-  var dropped = List<Dropped<N>>()
-  paths = queries.shortest_paths(@links, numbering.numbered(@numbers, edges))
-
-  // Each path is freed once it has been named, since all of them together can be huge.
-  for at, path in take paths {
-    invariant dropped.size == at
-    invariant every done, edge in edges[..at] {
-      dropped[done].edge == edge and is_shortest_path(@edges, dropped[done].path, edge.0, edge.1)
-    }
-
-    dropped.push(Dropped { edge: edges[at], path: @named(path) })
-  }
-
-  dropped
-}
-
-// Turns a path of numbers back into the caller's nodes.
-fn Graph.named(self, path: [Size]) -> List<N> {
-  proved require path.size >= 2
-    and is_shortest_path(edges_of(@links), path, path[0], path[path.size - 1])
-  claim mirror.is_named(@nodes, path, result)
-  claim is_shortest_path(@edges, result, result[0], result[result.size - 1])
-
-  proof mirror.path_is_known(@nodes, @numbers, @edges, edges_of(@links), path)
-  names = path.map(number => @nodes[number])
-  proof mirror.path_carries_over(@nodes, @numbers, @edges, edges_of(@links), path, names)
-  proof mirror.shortness_carries_over(
-    @numbers,
-    @edges,
-    edges_of(@links),
-    names[0],
-    names[names.size - 1],
-    names.size,
-  )
-  names
-}
-
-// What `reduce` and `thinned` promise of the graph that they return.
-pub spec fn Graph.is_reduction_of(self, original: Graph<N>, pinned: [(N, N)]) -> Bool {
-  @nodes == original.nodes
-    and same_reachability(@edges, original.edges)
-    and is_subset(@edges, original.edges)
-    and keeps_order(@edges, original.edges)
-    and is_subset(pinned, @edges)
-    and every edge in @edges { pinned.has(edge) or is_needed(@edges, edge) }
-}
-
-// Whether each pin and each unwanted edge is one of the graph's edges, and no edge is both.
-pub spec fn Graph.accepts(self, pinned: [(N, N)], unwanted: [(N, N)]) -> Bool {
-  is_subset(pinned, @edges) and every edge in unwanted { @edges.has(edge) and not pinned.has(edge) }
-}
-
-// Whether the pins are all known, and `edge` is the first unwanted one that's unknown or pinned.
-pub spec fn Graph.fails_on_unwanted(
-  self,
-  pinned: [(N, N)],
-  unwanted: [(N, N)],
-  edge: (N, N),
-) -> Bool {
-  is_subset(pinned, @edges)
-    and unwanted.first_where(other => not @edges.has(other) or pinned.has(other)) == edge
-}
-
-// What `retire` and `after_retiring` promise of the graph that they return.
-pub spec fn Graph.is_retirement_of(
-  self,
-  original: Graph<N>,
-  retired: [N],
-  pinned: [(N, N)],
-) -> Bool {
-  bridges = added_to(original.edges, @edges)
-  @nodes == original.nodes.filter(node => not retired.has(node))
-    and retiring.same_among_remaining(@edges, original.edges, retired)
-    and @edges == original.edges.filter(edge => @edges.has(edge)) + bridges
-    and is_bridging(bridges, original.edges, retired)
-    and original.sorts(bridges)
-    and is_subset(pinned, @edges)
-    and every edge in @edges { pinned.has(edge) or is_needed(@edges, edge) }
-}
-
-// Whether `edges` are sorted by their start's place among the nodes, and then by their end's.
-pub spec fn Graph.sorts(self, edges: [(N, N)]) -> Bool {
-  mirror.are_known(@numbers, edges)
-    and ordering.is_rising(edges.map(edge => mirror.pair_of(@numbers, edge)))
-}
-
-// Whether the nodes to retire are all known, and `edge` is the first pin that can't be kept. `end`
-// has to be none if it isn't an edge of the graph, and otherwise its first retired end.
-pub spec fn Graph.fails_on_pin(
-  self,
-  retired: [N],
-  pinned: [(N, N)],
-  edge: (N, N),
-  end: N?,
-) -> Bool {
-  is_subset(retired, @nodes)
-    and pinned.first_where(pin => not avoiding(@edges, retired).has(pin)) == edge
-    and if end is some(node) {
-      @edges.has(edge) and node == if retired.has(edge.0) { edge.0 } else { edge.1 }
-    } else {
-      not @edges.has(edge)
-    }
 }
