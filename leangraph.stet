@@ -112,18 +112,10 @@ pub fn Graph.path(self, from: N, to: N) -> List<N>? {
 pub fn Graph.reduce(self, pinned: [(N, N)] = [], unwanted: [(N, N)] = []) -> Reduction<N>
     fails UnknownPin<N> | UnknownUnwanted<N> | PinnedUnwanted<N> | NeededUnwanted<N> {
   claim never panics
-  claim succeeds
-    == (@accepts(pinned, unwanted) and same_reachability(apart_from(@edges, unwanted), @edges))
-  claim if fails failure {
-    match failure {
-      UnknownPin(unknown) => pinned.first_where(pin => not @edges.has(pin)) == unknown.edge
-      UnknownUnwanted(unknown) =>
-        @fails_on_unwanted(pinned, unwanted, unknown.edge) and not @edges.has(unknown.edge)
-      PinnedUnwanted(pin) => @fails_on_unwanted(pinned, unwanted, pin.edge) and pinned.has(pin.edge)
-      NeededUnwanted(needed) => @accepts(pinned, unwanted)
-        and is_first_unimplied(apart_from(@edges, unwanted), unwanted, needed.edge)
-    }
-  }
+
+  // It fails just when `thinned` does, and in the same way.
+  claim succeeds == (@thinned(pinned, unwanted) succeeds)
+  claim if @thinned(pinned, unwanted) fails failure { fails failure }
 
   claim if succeeds { result.graph.is_reduction_of(self, pinned) }
   claim if succeeds {
@@ -216,14 +208,10 @@ pub fn Graph.thinned(self, pinned: [(N, N)] = [], unwanted: [(N, N)] = []) -> Gr
 pub fn Graph.retire(self, retired: [N], pinned: [(N, N)] = []) -> Retirement<N>
     fails UnknownRetiree<N> | UnknownPin<N> | RetiredPin<N> {
   claim never panics
-  claim succeeds == (is_subset(retired, @nodes) and is_subset(pinned, avoiding(@edges, retired)))
-  claim if fails failure {
-    match failure {
-      UnknownRetiree(unknown) => retired.first_where(node => not @nodes.has(node)) == unknown.node
-      UnknownPin(unknown) => @fails_on_pin(retired, pinned, unknown.edge, none)
-      RetiredPin(pin) => @fails_on_pin(retired, pinned, pin.edge, pin.node)
-    }
-  }
+
+  // It fails just when `after_retiring` does, and in the same way.
+  claim succeeds == (@after_retiring(retired, pinned) succeeds)
+  claim if @after_retiring(retired, pinned) fails failure { fails failure }
 
   claim if succeeds { result.graph.is_retirement_of(self, retired, pinned) }
   claim if succeeds { identical(result.graph, @after_retiring(retired, pinned)) }
