@@ -65,14 +65,6 @@ pub fn Graph.new(nodes: [N], edges: [(N, N)]) -> Graph<N> fails UnknownNode<N> {
   claim never panics
   claim succeeds == every edge in edges { nodes.has(edge.0) and nodes.has(edge.1) }
   claim if succeeds {
-    every node: N { result.nodes.has(node) == nodes.has(node) }
-  }
-
-  claim if succeeds {
-    every edge: (N, N) { result.edges.has(edge) == edges.has(edge) }
-  }
-
-  claim if succeeds {
     result.nodes == without_repeats(nodes) and result.edges == without_repeats(edges)
   }
 
@@ -128,13 +120,6 @@ pub fn Graph.reduce(self, pinned: [(N, N)] = [], unwanted: [(N, N)] = []) -> Red
   claim if succeeds {
     listed = result.dropped.map(dropped => dropped.edge)
     listed == @edges.filter(edge => not result.graph.edges.has(edge)) and has_no_repeats(listed)
-  }
-
-  // No edge goes missing without an explanation.
-  claim if succeeds {
-    every edge in @edges {
-      result.graph.edges.has(edge) or any dropped in result.dropped { dropped.edge == edge }
-    }
   }
 
   claim if succeeds {
