@@ -8,10 +8,10 @@ must terminate
 
 part src/graph/failures, src/graph/promises, src/graph/rebuilding, src/graph/searching
 
-import ./src/adjacency { edges_of, marked }
+import ./src/adjacency { are_below, edges_of, marked }
 import ./src/bridging
 import ./src/detours
-import ./src/mirror
+import ./src/mirror { names_of }
 import ./src/numbering
 import ./src/ordering { has_no_repeats, keeps_order, without_repeats }
 import ./src/queries
@@ -96,7 +96,17 @@ pub fn Graph.path(self, from: N, to: N) -> List<N>? {
   source = try @numbers.get(from)
   goal = try @numbers.get(to)
   proof adjacency.bounded_is_closed(@links)
-  @named(try queries.shortest_path(@links, source, goal))
+  path = try queries.shortest_path(@links, source, goal)
+  proof mirror.shortest_path_carries_over(
+    @nodes,
+    @numbers,
+    @edges,
+    edges_of(@links),
+    path,
+    from,
+    to,
+  )
+  @named(path)
 }
 
 // Removes the `unwanted` edges, and then the redundant ones that aren't `pinned`, and gives a path

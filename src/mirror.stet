@@ -4,6 +4,7 @@
 // An importer's prover repeats these proofs for its own type of node, so they spell out more steps
 // than the types here need.
 
+import ./adjacency { are_below }
 import ./reach {
   Walk, implies, is_needed, is_path, is_subset, no_path_is_shorter, reaches, without,
 }
@@ -58,9 +59,18 @@ spec fn targets_of<N: Key + Copy>(numbers: Map<N, Size>, edges: [(N, N)], from: 
 }
 
 // Whether `names` has the node for each number of `path`.
-pub spec fn is_named<N: Key + Copy>(nodes: [N], path: [Size], names: [N]) -> Bool {
+spec fn is_named<N: Key + Copy>(nodes: [N], path: [Size], names: [N]) -> Bool {
   names.size == path.size
     and every at, number in path { number < nodes.size and names[at] == nodes[number] }
+}
+
+// The node for each number of `path`. No claim relies on what it is for an unknown number.
+pub spec fn names_of<N: Key + Copy>(nodes: [N], path: [Size]) -> List<N> {
+  opaque
+
+  claim if are_below(path, nodes.size) { is_named(nodes, path, result) }
+
+  if are_below(path, nodes.size) { path.map(number => nodes[number]) } else { [] }
 }
 
 pub proof fn edge_carries_over<N: Key + Copy>(
@@ -79,7 +89,7 @@ pub proof fn edge_carries_over<N: Key + Copy>(
   }
 }
 
-pub proof fn path_is_known<N: Key + Copy>(
+proof fn path_is_known<N: Key + Copy>(
   nodes: [N],
   numbers: Map<N, Size>,
   edges: [(N, N)],
@@ -95,7 +105,7 @@ pub proof fn path_is_known<N: Key + Copy>(
   }
 }
 
-pub proof fn path_carries_over<N: Key + Copy>(
+proof fn path_carries_over<N: Key + Copy>(
   nodes: [N],
   numbers: Map<N, Size>,
   edges: [(N, N)],
@@ -173,7 +183,7 @@ proof fn numbers_are_path<N: Key + Copy>(
 }
 
 // A shorter path between two nodes would be a shorter one between their numbers too.
-pub proof fn shortness_carries_over<N: Key + Copy>(
+proof fn shortness_carries_over<N: Key + Copy>(
   numbers: Map<N, Size>,
   edges: [(N, N)],
   pairs: [(Size, Size)],
@@ -192,6 +202,26 @@ pub proof fn shortness_carries_over<N: Key + Copy>(
     numbers_are_path(numbers, edges, pairs, walk.nodes, path, from, to)
     reach.walk_is_no_shorter(pairs, Walk { nodes: path }, numbers[from], numbers[to], size)
   }
+}
+
+pub proof fn shortest_path_carries_over<N: Key + Copy>(
+  nodes: [N],
+  numbers: Map<N, Size>,
+  edges: [(N, N)],
+  pairs: [(Size, Size)],
+  path: [Size],
+  from: N,
+  to: N,
+) {
+  require is_numbering(nodes, numbers), mirrors(numbers, edges, pairs)
+  require numbers.has(from), numbers.has(to)
+  require reach.is_shortest_path(pairs, path, numbers[from], numbers[to])
+  claim are_below(path, nodes.size)
+  claim reach.is_shortest_path(edges, names_of(nodes, path), from, to)
+
+  path_is_known(nodes, numbers, edges, pairs, path)
+  path_carries_over(nodes, numbers, edges, pairs, path, names_of(nodes, path))
+  shortness_carries_over(numbers, edges, pairs, from, to, path.size)
 }
 
 proof fn names_reach<N: Key + Copy>(
@@ -422,15 +452,17 @@ pub proof fn shortest_detour_carries_over<N: Key + Copy>(
   retired: [N],
   marked: [Size],
   path: [Size],
-  names: [N],
   from: N,
   to: N,
 ) {
-  require is_numbering(nodes, numbers), mirrors(numbers, edges, pairs), is_named(nodes, path, names)
+  require is_numbering(nodes, numbers), mirrors(numbers, edges, pairs)
   require mirrors_nodes(numbers, retired, marked), numbers.has(from), numbers.has(to)
   require retiring.is_shortest_detour(pairs, marked, path, numbers[from], numbers[to])
-  claim retiring.is_shortest_detour(edges, retired, names, from, to)
+  claim are_below(path, nodes.size)
+  claim retiring.is_shortest_detour(edges, retired, names_of(nodes, path), from, to)
 
+  names = names_of(nodes, path)
+  path_is_known(nodes, numbers, edges, pairs, path)
   names_are_detour(nodes, numbers, edges, pairs, retired, marked, path, names, from, to)
   prove every walk: Walk<N> {
     if is_detour(edges, retired, walk.nodes, from, to) { walk.nodes.size >= path.size }

@@ -58,27 +58,25 @@ fn Graph.bridges_for(self, retired: [N], edges: [(N, N)]) -> List<Bridge<N>> {
   }
 
   proof adjacency.bounded_is_closed(@links)
-  var bridges = List<Bridge<N>>()
   paths = detours.shortest_detours(@links, is_retired, numbering.numbered(@numbers, edges))
-
-  // As in `replacements`, each path is freed once it has been named.
-  for at, path in take paths {
-    invariant bridges.size == at
-    invariant every done, edge in edges[..at] {
-      bridges[done].edge == edge
-        and is_shortest_detour(@edges, retired, bridges[done].path, edge.0, edge.1)
-    }
-
-    (from, to) = edges[at]
-    proof mirror.path_is_known(@nodes, @numbers, @edges, pairs, path)
-    names = path.map(number => @nodes[number])
-    proof mirror.shortest_detour_carries_over(
-      @nodes, @numbers, @edges, pairs, retired, numbers, path, names, from, to,
+  prove every at, (from, to) in edges {
+    are_below(paths[at], @nodes.size)
+      and is_shortest_detour(@edges, retired, names_of(@nodes, paths[at]), from, to)
+  } by {
+    mirror.shortest_detour_carries_over(
+      @nodes,
+      @numbers,
+      @edges,
+      pairs,
+      retired,
+      numbers,
+      paths[at],
+      from,
+      to,
     )
-    bridges.push(Bridge { edge: (from, to), path: names })
   }
 
-  bridges
+  @explain(edges, paths, (edge, take path) => Bridge { edge, path })
 }
 
 fn Graph.replacements(self, edges: [(N, N)]) -> List<Dropped<N>> {
@@ -90,39 +88,56 @@ fn Graph.replacements(self, edges: [(N, N)]) -> List<Dropped<N>> {
 
   proof mirror.reach_carries_over(@nodes, @numbers, @edges, edges_of(@links))
   proof adjacency.bounded_is_closed(@links)
-  var dropped = List<Dropped<N>>()
   paths = queries.shortest_paths(@links, numbering.numbered(@numbers, edges))
-
-  // Each path is freed once it has been named, since all of them together can be huge.
-  for at, path in take paths {
-    invariant dropped.size == at
-    invariant every done, edge in edges[..at] {
-      dropped[done].edge == edge and is_shortest_path(@edges, dropped[done].path, edge.0, edge.1)
-    }
-
-    dropped.push(Dropped { edge: edges[at], path: @named(path) })
+  prove every at, (from, to) in edges {
+    are_below(paths[at], @nodes.size)
+      and is_shortest_path(@edges, names_of(@nodes, paths[at]), from, to)
+  } by {
+    mirror.shortest_path_carries_over(
+      @nodes,
+      @numbers,
+      @edges,
+      edges_of(@links),
+      paths[at],
+      from,
+      to,
+    )
   }
 
-  dropped
+  @explain(edges, paths, (edge, take path) => Dropped { edge, path })
+}
+
+// Makes an entry of each edge and its path, which it turns back into the caller's nodes.
+fn Graph.explain<N: Key + Copy + Owned, T: Owned>(
+  self,
+  edges: [(N, N)],
+  take paths: List<List<Size>>,
+  entry: pure fn((N, N), take List<N>) -> T,
+) -> List<T> {
+  proved require paths.size == edges.size, every path in paths { are_below(path, @nodes.size) }
+  claim result.size == edges.size
+  claim every at, edge in edges {
+    identical(result[at], entry(edge, names_of(@nodes, (old paths)[at])))
+  }
+
+  // Each path is freed once it has been named, since all of them together can be huge.
+  var entries = List<T>()
+  for at, path in take paths {
+    invariant entries.size == at
+    invariant every done, edge in edges[..at] {
+      identical(entries[done], entry(edge, names_of(@nodes, (old paths)[done])))
+    }
+
+    entries.push(entry(edges[at], @named(path)))
+  }
+
+  entries
 }
 
 // Turns a path of numbers back into the caller's nodes.
 fn Graph.named(self, path: [Size]) -> List<N> {
-  proved require path.size >= 2
-    and is_shortest_path(edges_of(@links), path, path[0], path[path.size - 1])
-  claim mirror.is_named(@nodes, path, result)
-  claim is_shortest_path(@edges, result, result[0], result[result.size - 1])
+  proved require are_below(path, @nodes.size)
+  claim result == names_of(@nodes, path)
 
-  proof mirror.path_is_known(@nodes, @numbers, @edges, edges_of(@links), path)
-  names = path.map(number => @nodes[number])
-  proof mirror.path_carries_over(@nodes, @numbers, @edges, edges_of(@links), path, names)
-  proof mirror.shortness_carries_over(
-    @numbers,
-    @edges,
-    edges_of(@links),
-    names[0],
-    names[names.size - 1],
-    names.size,
-  )
-  names
+  path.map(number => @nodes[number])
 }
