@@ -239,8 +239,11 @@ pub fn Graph.retire(self, retired: [N], pinned: [(N, N)] = []) -> Retirement<N>
   added = graph.edges.filter(edge => not all_edges.has(edge))
   prove added == added_to(@edges, graph.edges)
   bridges = @bridges_for(retired, added)
-  kept = Set.of(graph.edges)
-  redundant = @edges_avoiding(retired).filter(edge => not kept.has(edge))
+
+  // The bridges come last.
+  kept = graph.edges[..graph.edges.size - added.size]
+  proof bridges_come_last(graph, self, retired, pinned, kept)
+  redundant = ordering.left_out(kept, @edges_avoiding(retired))
   proof reach.implies_itself(@edges)
   dropped = graph.replacements(redundant)
   Retirement { graph, bridges, dropped }

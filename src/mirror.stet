@@ -73,6 +73,11 @@ pub spec fn names_of<N: Key + Copy>(nodes: [N], path: [Size]) -> List<N> {
   if are_below(path, nodes.size) { path.map(number => nodes[number]) } else { [] }
 }
 
+pub proof fn ends_are_nodes<N: Key + Copy>(nodes: [N], numbers: Map<N, Size>, edges: [(N, N)]) {
+  require is_numbering(nodes, numbers), are_known(numbers, edges)
+  claim every edge in edges { nodes.has(edge.0) and nodes.has(edge.1) }
+}
+
 pub proof fn edge_carries_over<N: Key + Copy>(
   nodes: [N],
   numbers: Map<N, Size>,

@@ -1,4 +1,5 @@
-// Removes the repeats from a list, and defines the terms for claims about a list's order.
+// Removes the repeats from a list, and finds what was taken out of one. It also defines the terms
+// for claims about a list's order.
 
 // `Set.of` keeps this order too, but its claims don't say so in terms that a proof here can use.
 pub fn unique<T: Key + Copy + Owned>(items: [T]) -> List<T> {
@@ -15,7 +16,9 @@ pub fn unique<T: Key + Copy + Owned>(items: [T]) -> List<T> {
   seen.into_list()
 }
 
-// Returns the items that were taken out of `whole` to leave `part`.
+// Returns the items that were taken out of `whole` to leave `part`. Both are in the same order, so
+// one pass over them does it. A Set of `part` would do too, but with millions of edges, hashing
+// them takes longer than the searches do.
 pub fn left_out<T: Equal + Copy + Owned>(part: [T], whole: [T]) -> List<T> {
   proved require keeps_order(part, whole)
   claim result == whole.filter(item => not part.has(item))

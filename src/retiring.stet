@@ -217,10 +217,35 @@ pub proof fn thinning_keeps_bridges<N: Equal + Copy>(
   added_follow_given(edges, given, bridges)
 }
 
+// Without its bridges, a lean graph has some of the edges between remaining nodes, in their order.
+pub proof fn kept_are_in_order<N: Equal + Copy>(
+  edges: [(N, N)],
+  retired: [N],
+  lean: [(N, N)],
+  kept: [(N, N)],
+) {
+  require kept == edges.filter(edge => lean.has(edge))
+  require every edge in lean { not retired.has(edge.0) and not retired.has(edge.1) }
+  claim keeps_order(kept, avoiding(edges, retired))
+  claim avoiding(edges, retired).filter(edge => not kept.has(edge))
+    == avoiding(edges, retired).filter(edge => not lean.has(edge))
+
+  direct = avoiding(edges, retired)
+  prove every edge in direct { kept.has(edge) == lean.has(edge) }
+  filter_same(direct, edge => kept.has(edge), edge => lean.has(edge))
+  filter_same(direct, edge => not kept.has(edge), edge => not lean.has(edge))
+  avoiding_changes_nothing(edges, retired, lean)
+}
+
 proof fn avoiding_changes_nothing<N: Equal + Copy>(edges: [(N, N)], retired: [N], kept: [(N, N)]) {
   require every edge in kept { not retired.has(edge.0) and not retired.has(edge.1) }
+  decreases edges.size
   claim avoiding(edges, retired).filter(edge => kept.has(edge))
     == edges.filter(edge => kept.has(edge))
+
+  if edges.size > 0 {
+    avoiding_changes_nothing(edges[..edges.size - 1], retired, kept)
+  }
 }
 
 proof fn added_follow_given<N: Equal + Copy>(edges: [(N, N)], given: [(N, N)], added: [(N, N)]) {

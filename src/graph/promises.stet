@@ -1,4 +1,5 @@
-// The definitions that the public calls' claims are written in. Nothing here is compiled.
+// The definitions that the public calls' claims are written in, and a lemma about them. Nothing
+// here is compiled.
 
 part of leangraph
 
@@ -67,4 +68,26 @@ pub spec fn Graph.fails_on_pin(
     } else {
       not @edges.has(edge)
     }
+}
+
+// What comes before a retirement's bridges is some of the edges between remaining nodes, in order.
+proof fn bridges_come_last<N: Key + Copy + Owned>(
+  lean: Graph<N>,
+  original: Graph<N>,
+  retired: [N],
+  pinned: [(N, N)],
+  kept: [(N, N)],
+) {
+  require lean.is_retirement_of(original, retired, pinned)
+  require kept == lean.edges[..lean.edges.size - added_to(original.edges, lean.edges).size]
+  claim keeps_order(kept, avoiding(original.edges, retired))
+  claim avoiding(original.edges, retired).filter(edge => not kept.has(edge))
+    == avoiding(original.edges, retired).filter(edge => not lean.edges.has(edge))
+
+  given = original.edges.filter(edge => lean.edges.has(edge))
+  prove lean.edges == given + added_to(original.edges, lean.edges)
+  prove kept == given
+  mirror.ends_are_nodes(lean.nodes, lean.numbers, lean.edges)
+  prove every node in lean.nodes { not retired.has(node) }
+  retiring.kept_are_in_order(original.edges, retired, lean.edges, given)
 }
