@@ -192,7 +192,7 @@ pub fn Graph.thinned(self, pinned: [(N, N)] = [], unwanted: [(N, N)] = []) -> Gr
 
   wanted = @without_edges(unwanted)
   proof reach.spared_if_implied(@edges, unwanted)
-  if wanted.first_unimplied(unwanted) is some(edge) { fail NeededUnwanted { edge } }
+  if wanted.find_unimplied(unwanted, :first_listed) is some(edge) { fail NeededUnwanted { edge } }
   lean = wanted.without_spare_edges(pinned)
   proof ordering.order_carries_through(lean.edges, wanted.edges, @edges)
   lean
@@ -303,7 +303,7 @@ pub fn Graph.difference_from(self, other: Graph<N>) -> Difference<N>? {
       reaches(other.edges, from, to) and not reaches(@edges, from, to)
   }
 
-  if other.find_unimplied(@edges) is some((from, to)) { return :only_here(from, to) }
-  if @find_unimplied(other.edges) is some((from, to)) { return :only_in_other(from, to) }
+  if other.missing_relation(@edges) is some((from, to)) { return :only_here(from, to) }
+  if @missing_relation(other.edges) is some((from, to)) { return :only_in_other(from, to) }
   none
 }

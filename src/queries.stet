@@ -48,8 +48,17 @@ pub fn shortest_paths(links: [List<Size>], pairs: [(Size, Size)]) -> List<List<S
   paths
 }
 
+// Which pair to name, if several have no path. A user can see the choice, so neither may stand in
+// for the other.
+pub type Pick =
+  // The first in the list. Pairs are searched in another order, so this has to look at the rest.
+  | first_listed
+  // The first of those that start at the lowest node. This is the first that's met, so it's
+  // quicker.
+  | lowest_source
+
 // Returns the position of a pair that has no path, if there is one.
-pub fn find_unreachable(links: [List<Size>], pairs: [(Size, Size)]) -> Size? {
+pub fn find_unreachable(links: [List<Size>], pairs: [(Size, Size)], pick: Pick) -> Size? {
   proved require components.can_rank(links)
   proved require every pair in pairs { pair.0 < links.size and pair.1 < links.size }
   claim if result is some(at) {
@@ -58,33 +67,8 @@ pub fn find_unreachable(links: [List<Size>], pairs: [(Size, Size)]) -> Size? {
     reach.implies(edges_of(links), pairs)
   }
 
-  var search = Search.new(ranking.ranks_of(links))
-  for source, group in group_by_source(links.size, pairs) {
-    invariant every pair in pairs { pair.0 >= source or reaches(edges_of(links), pair.0, pair.1) }
-
-    search.restart(links[source], goals_of(pairs, group))
-    for done, at in group {
-      invariant every member in group[..done] { reaches(edges_of(links), source, pairs[member].1) }
-
-      proof adjacency.reaches_by_targets(links, source, pairs[at].1)
-      if not search.find(links, pairs[at].1) { return at }
-    }
-  }
-
-  none
-}
-
-// Returns the position of the first pair that has no path, if there is one. Unlike
-// `find_unreachable`, it can't stop at the first that it meets.
-pub fn first_unreachable(links: [List<Size>], pairs: [(Size, Size)]) -> Size? {
-  proved require components.can_rank(links)
-  proved require every pair in pairs { pair.0 < links.size and pair.1 < links.size }
-  claim if result is some(at) {
-    at < pairs.size and not reaches(edges_of(links), pairs[at].0, pairs[at].1)
-  }
-
-  claim every at, pair in pairs {
-    at >= (result else pairs.size) or reaches(edges_of(links), pair.0, pair.1)
+  claim if pick is :first_listed and result is some(first) {
+    every at, pair in pairs { at >= first or reaches(edges_of(links), pair.0, pair.1) }
   }
 
   var search = Search.new(ranking.ranks_of(links)), first: Size = pairs.size
@@ -100,7 +84,11 @@ pub fn first_unreachable(links: [List<Size>], pairs: [(Size, Size)]) -> Size? {
       }
 
       proof adjacency.reaches_by_targets(links, source, pairs[at].1)
-      if at < first and not search.find(links, pairs[at].1) { first = at }
+      if at >= first or search.find(links, pairs[at].1) { continue }
+      match pick {
+        :first_listed => first = at
+        :lowest_source => return at
+      }
     }
   }
 

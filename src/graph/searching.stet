@@ -3,22 +3,26 @@
 
 part of leangraph
 
-// Returns the first of `edges` for which this graph has no path, if there is one.
-fn Graph.first_unimplied(self, edges: [(N, N)]) -> (N, N)? {
+// Returns one of `edges` for which this graph has no path, if there is one.
+fn Graph.find_unimplied(self, edges: [(N, N)], pick: queries.Pick) -> (N, N)? {
   proved require mirror.are_known(@numbers, edges)
   claim if result is some(edge) {
-    is_first_unimplied(@edges, edges, edge)
+    edges.has(edge) and not reaches(@edges, edge.0, edge.1)
   } else {
     reach.implies(@edges, edges)
   }
 
+  claim if pick is :first_listed and result is some(edge) {
+    is_first_unimplied(@edges, edges, edge)
+  }
+
   proof mirror.reach_carries_over(@nodes, @numbers, @edges, edges_of(@links))
   proof adjacency.bounded_is_closed(@links)
-  edges[try queries.first_unreachable(@links, numbering.numbered(@numbers, edges))]
+  edges[try queries.find_unreachable(@links, numbering.numbered(@numbers, edges), pick)]
 }
 
-// Returns one of `edges` for which this graph has no path, if there is one.
-fn Graph.find_unimplied(self, edges: [(N, N)]) -> (N, N)? {
+// Returns a relation that another graph's `edges` imply and this graph doesn't, if there is one.
+fn Graph.missing_relation(self, edges: [(N, N)]) -> (N, N)? {
   claim if result is some((from, to)) {
     reaches(edges, from, to) and not reaches(@edges, from, to)
   } else {
@@ -33,9 +37,7 @@ fn Graph.find_unimplied(self, edges: [(N, N)]) -> (N, N)? {
     if not @numbers.has(edge.0) or not @numbers.has(edge.1) { return edge }
   }
 
-  proof adjacency.bounded_is_closed(@links)
-  pairs = numbering.numbered(@numbers, edges)
-  if queries.find_unreachable(@links, pairs) is some(at) { return edges[at] }
+  if @find_unimplied(edges, :lowest_source) is some(edge) { return edge }
   proof reach.implied_reaches(@edges, edges)
   none
 }
