@@ -60,6 +60,10 @@ pub fn numbered<N: Key + Copy + Owned>(
 }
 
 // Returns those of `edges` that `links` has, in their order. `all_links` has them all.
+//
+// Looking for each edge in `links` would take a pass over its start's links, which may be many.
+// Sets of those would be quick to ask, but slow to build, since a large chart may keep millions of
+// edges and lose only a few. So it's the lost targets that go into Sets.
 pub fn edges_among<N: Key + Copy + Owned>(
   numbers: Map<N, Size>,
   edges: [(N, N)],
@@ -88,6 +92,9 @@ fn lost_targets(before: [List<Size>], after: [List<Size>]) -> List<Set<Size>> {
     every to in before[from] { targets.has(to) == not after[from].has(to) }
   }
 
+  // `last_source[to]` is the latest node that has been seen to point to `to` in `after`. So it's
+  // `from` for just the targets that `from` kept. That makes it a set of those which needs no
+  // hashing, and no clearing from one node to the next.
   var lost = List<Set<Size>>(), last_source = List<Size?>.filled(after.size, none)
   for from, targets in after {
     invariant every source in last_source {
