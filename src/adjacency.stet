@@ -59,6 +59,11 @@ pub spec fn is_closed(links: [List<Size>]) -> Bool {
   every targets in links { are_below(targets, links.size) }
 }
 
+// Whether the links are closed, and a u32 can count the nodes. A Map can't number more.
+pub spec fn is_well_formed(links: [List<Size>]) -> Bool {
+  is_closed(links) and links.size <= u32.max_value()
+}
+
 // Whether every node has a rank, and the ranks rule out none of the links.
 pub spec fn is_ranked(links: [List<Size>], ranks: [Rank]) -> Bool {
   ranks.size == links.size and every from, targets in links {

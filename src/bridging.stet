@@ -8,7 +8,6 @@
 part proofs/bridging
 
 import ./adjacency { edges_of, has_link, is_ranked, marked }
-import ./components
 import ./detours { Detours, are_exits }
 import ./ordering { is_rising }
 import ./rank { Rank }
@@ -20,7 +19,7 @@ import ./thinning { is_thin_at }
 
 // Returns the bridges that the links between the remaining nodes can't do without, in order.
 pub fn bridges_of(links: [List<Size>], is_retired: [Bool]) -> List<(Size, Size)> {
-  proved require components.can_rank(links), is_retired.size == links.size
+  proved require adjacency.is_well_formed(links), is_retired.size == links.size
   claim every pair in result { pair.0 < links.size and pair.1 < links.size }
   claim is_bridging(result, edges_of(links), marked(is_retired)) and is_rising(result)
 
@@ -40,7 +39,7 @@ fn links_to_remaining(links: [List<Size>], is_retired: [Bool]) -> List<List<Size
 
 // Returns `links` with bridges in place of the links from a remaining node to a retired one.
 fn bypass(links: [List<Size>], is_retired: [Bool], pins: [List<Size>]) -> List<List<Size>> {
-  proved require components.can_rank(links), are_links_to_remaining(pins, links, is_retired)
+  proved require adjacency.is_well_formed(links), are_links_to_remaining(pins, links, is_retired)
   claim adjacency.is_closed(result) and keeps_relations(result, links, is_retired, pins)
   claim every node in 0..links.size { is_bypassed_at(result, links, is_retired, pins, node) }
 

@@ -1,15 +1,16 @@
-// Gives each loop, and each node that's on none, a rank of its own, so that no link leads to a
-// higher one.
+// Makes each loop, and each node that's on none, a component of its own. The components are
+// numbered so that no link leads to a higher one.
 //
 // This is Tarjan's algorithm for strongly connected components, without recursion. Stet's `graph`
 // library has one too, but its order isn't proved, and it may panic.
 
 part proofs/components
 
-import ./adjacency { is_closed }
+import ./adjacency { is_well_formed }
 
-// An open node has been entered but not yet ranked. Its mark holds its position in `Descent.open`.
-type Mark = unseen | open(Size) | ranked
+// An open node has been entered, but not yet placed in a component. Its mark holds its position in
+// `Descent.open`.
+type Mark = unseen | open(Size) | placed
 
 // The node at position `at` of `Descent.open`, which has had `followed` of its links dealt with.
 // `low` is the lowest position that it's known to reach, or else its own.
@@ -18,33 +19,33 @@ type Frame { at: Size, followed: Size, low: Size }
 // A depth-first search. `path` leads from where it began to the node that it's at.
 type Descent {
   marks: List<Mark>,
-  ranks: List<u32>,
-  next_rank: u32 = 0,
+  component_of: List<u32>,
+  next_component: u32 = 0,
   open: List<Size> = [],
   path: List<Frame> = [],
 }
 
-// Two nodes share a rank if each reaches the other.
-pub fn ranks_of(links: [List<Size>]) -> List<u32> {
-  proved require can_rank(links)
+// Returns each node's component. Two nodes share one if each reaches the other.
+pub fn components_of(links: [List<Size>]) -> List<u32> {
+  proved require is_well_formed(links)
   claim is_descending(links, result)
 
   var descent = Descent {
     marks: List.filled(links.size, Mark.unseen),
-    ranks: List.filled(links.size, u32(0)),
+    component_of: List.filled(links.size, u32(0)),
   }
 
   for root in 0..links.size {
     invariant every earlier in 0..root { descent.marks[earlier] is not :unseen }
 
-    if descent.marks[root] is :unseen { descent.rank_from(links, root) }
+    if descent.marks[root] is :unseen { descent.place_from(links, root) }
   }
 
-  descent.ranks
+  descent.component_of
 }
 
-// Ranks `root`, and all that it reaches.
-fn Descent.rank_from(edit self, links: [List<Size>], root: Size) {
+// Places `root`, and all that it reaches.
+fn Descent.place_from(edit self, links: [List<Size>], root: Size) {
   proved require @is_descent_of(links), @path.is_empty(), root < links.size, @marks[root] is :unseen
   claim @is_descent_of(links) and @path.is_empty()
   claim @has_seen_all_of(old self) and @marks[root] is not :unseen
@@ -99,39 +100,34 @@ fn Descent.leave(edit self, links: [List<Size>]) {
     edit parent = @path[@path.size - 1]
     parent.low = min(parent.low, frame.low)
   } else {
-    @rank_component(frame.at)
+    @close_component(frame.at)
   }
 }
 
-// Gives the next rank to the open nodes from position `first` on.
-fn Descent.rank_component(edit self, first: Size) {
+// Makes the next component of the open nodes from position `first` on.
+fn Descent.close_component(edit self, first: Size) {
   proved require @is_consistent(), first < @open.size
   claim @is_consistent() and @path == old @path and @open == old @open[..first]
-  claim @marks.size == old @marks.size and @next_rank == old @next_rank + 1
+  claim @marks.size == old @marks.size and @next_component == old @next_component + 1
   claim @unseen_count() == (old self).unseen_count()
-  claim every node in 0..@marks.size { @is_ranked_from(old self, first, node) }
+  claim every node in 0..@marks.size { @is_placed_from(old self, first, node) }
 
   while @open.size > first {
     invariant @is_consistent() and first <= @open.size <= old @open.size
-    invariant every node in 0..@marks.size { @is_ranked_from(old self, @open.size, node) }
+    invariant every node in 0..@marks.size { @is_placed_from(old self, @open.size, node) }
 
     node = @open.remove(@open.size - 1)
-    @marks[node] = :ranked
-    @ranks[node] = @next_rank
+    @marks[node] = :placed
+    @component_of[node] = @next_component
   }
 
-  @next_rank += 1
+  @next_component += 1
 }
 
-// Whether every link leads to a node, and there's a rank for each node. A Map can't number more.
-pub spec fn can_rank(links: [List<Size>]) -> Bool {
-  is_closed(links) and links.size <= u32.max_value()
-}
-
-// Whether every node has a rank that's below the count of nodes, and no link leads to a higher one.
-pub spec fn is_descending(links: [List<Size>], ranks: [u32]) -> Bool {
-  ranks.size == links.size and every from, targets in links {
-    ranks[from] < links.size
-      and every to in targets { to < links.size and ranks[to] <= ranks[from] }
+// Whether each node's component is below the count of nodes, and no link leads to a higher one.
+pub spec fn is_descending(links: [List<Size>], component_of: [u32]) -> Bool {
+  component_of.size == links.size and every from, targets in links {
+    component_of[from] < links.size
+      and every to in targets { to < links.size and component_of[to] <= component_of[from] }
   }
 }

@@ -1,7 +1,6 @@
 // Finds paths between numbered nodes. Pairs that start at the same node share one search.
 
 import ./adjacency { edges_of, is_ranked }
-import ./components
 import ./ranking
 import ./reach { is_shortest_path, reaches }
 import ./search { Search, found_by_fewest_links }
@@ -21,7 +20,7 @@ pub fn shortest_path(links: [List<Size>], source: Size, goal: Size) -> List<Size
 
 // Returns a shortest path for each pair. Every pair has to have one.
 pub fn shortest_paths(links: [List<Size>], pairs: [(Size, Size)]) -> List<List<Size>> {
-  proved require components.can_rank(links)
+  proved require adjacency.is_well_formed(links)
   proved require every pair in pairs { pair.0 < links.size and pair.1 < links.size }
   proved require reach.implies(edges_of(links), pairs)
   claim result.size == pairs.size
@@ -59,7 +58,7 @@ pub type Pick =
 
 // Returns the position of a pair that has no path, if there is one.
 pub fn find_unreachable(links: [List<Size>], pairs: [(Size, Size)], pick: Pick) -> Size? {
-  proved require components.can_rank(links)
+  proved require adjacency.is_well_formed(links)
   proved require every pair in pairs { pair.0 < links.size and pair.1 < links.size }
   claim if result is some(at) {
     at < pairs.size and not reaches(edges_of(links), pairs[at].0, pairs[at].1)

@@ -1,17 +1,17 @@
 // Ranks the nodes so that no link leads to a higher rank. A search can then ignore whatever ranks
 // below all of its goals, or leads only to later terms than theirs.
 
-import ./adjacency { is_ranked }
-import ./components { can_rank, is_descending }
+import ./adjacency { is_ranked, is_well_formed }
+import ./components { is_descending }
 import ./ordering { has_no_repeats }
 import ./rank { Rank }
 import ./terms
 
 pub fn ranks_of(links: [List<Size>]) -> List<Rank> {
-  proved require can_rank(links)
+  proved require is_well_formed(links)
   claim is_ranked(links, result)
 
-  component_of = components.ranks_of(links)
+  component_of = components.components_of(links)
   order = lowest_first(component_of)
   levels = levels_of(links, component_of, order)
   term_of = terms.terms_of(links, order)
@@ -29,7 +29,7 @@ pub fn ranks_of(links: [List<Size>]) -> List<Rank> {
 
 // Returns each component's level, which is one less than the lowest of those that link to it.
 fn levels_of(links: [List<Size>], component_of: [u32], order: [Size]) -> List<u32> {
-  proved require can_rank(links), is_descending(links, component_of)
+  proved require is_well_formed(links), is_descending(links, component_of)
   proved require is_lowest_first(order, component_of)
   claim result.size == links.size
   claim every from in 0..links.size { is_leveled_at(links, component_of, result, from) }

@@ -6,7 +6,7 @@ import ./ranking
 fn laid_out(node_count: Size, edges: [(Int, Int)]) -> List<Int> {
   var links = List.filled(node_count, List<Size>())
   for (from, to) in edges { links[from].push(to) }
-  terms_of(links, ranking.lowest_first(components.ranks_of(links)))
+  terms_of(links, ranking.lowest_first(components.components_of(links)))
 }
 
 // Any terms would be safe, so no proof would notice bad ones. They'd just be slow.

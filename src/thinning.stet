@@ -8,14 +8,13 @@
 part proofs/thinning
 
 import ./adjacency { are_below, covers, edges_of, has_link }
-import ./components
 import ./ranking
 import ./reach { implies, is_needed, is_subset, reaches }
 import ./search { Search }
 
 // Removes links until each one that's left is needed, or is among `pins`.
 pub fn thin(edit links: List<List<Size>>, pins: [List<Size>]) {
-  proved require components.can_rank(links)
+  proved require adjacency.is_well_formed(links)
   proved require pins.size == links.size, is_subset(edges_of(pins), edges_of(links))
   claim is_thinning(old links, pins, links)
   claim every edge in edges_of(links) {

@@ -14,10 +14,11 @@ spec fn Descent.has_seen_all_of(self, earlier: Descent) -> Bool {
     and every node, mark in @marks { mark is not :unseen or earlier.marks[node] is :unseen }
 }
 
-// Whether the marks agree with `open`, and there are enough ranks left for the nodes that lack one.
+// Whether the marks agree with `open`, and there are enough numbers left for the nodes that aren't
+// placed.
 spec fn Descent.is_consistent(self) -> Bool {
-  @ranks.size == @marks.size <= u32.max_value()
-    and @next_rank + @open.size + @unseen_count() <= @marks.size
+  @component_of.size == @marks.size <= u32.max_value()
+    and @next_component + @open.size + @unseen_count() <= @marks.size
     and (every at, node in @open {
       node < @marks.size and @marks[node] is :open(place) and place == at
     })
@@ -26,22 +27,24 @@ spec fn Descent.is_consistent(self) -> Bool {
     }
 }
 
-// Whether `node` has a new rank if it was open at `first` or later, and is otherwise as it was.
-spec fn Descent.is_ranked_from(self, before: Descent, first: Int, node: Int) -> Bool {
-  0 <= node < min(min(@marks.size, @ranks.size), min(before.marks.size, before.ranks.size))
+// Whether `node` is in a new component if it was open at `first` or later, and is otherwise as it
+// was.
+spec fn Descent.is_placed_from(self, before: Descent, first: Int, node: Int) -> Bool {
+  0 <= node < min(@marks.size, @component_of.size)
+    and node < min(before.marks.size, before.component_of.size)
     and if before.marks[node] is :open(at) and at >= first {
-      @marks[node] is :ranked and @ranks[node] == before.next_rank
+      @marks[node] is :placed and @component_of[node] == before.next_component
     } else {
-      @marks[node] == before.marks[node] and @ranks[node] == before.ranks[node]
+      @marks[node] == before.marks[node] and @component_of[node] == before.component_of[node]
     }
 }
 
-// Whether `node` is ranked, or is open at position `low` or later.
+// Whether `node` is placed, or is open at position `low` or later.
 spec fn Descent.is_past(self, node: Size, low: Size) -> Bool {
   node < @marks.size and match @marks[node] {
     :unseen => false
     :open(at) => at >= low
-    :ranked => true
+    :placed => true
   }
 }
 
@@ -50,12 +53,12 @@ spec fn Descent.end_of(self, depth: Int) -> Int {
   if 0 <= depth + 1 < @path.size { @path[depth + 1].at } else { @open.size }
 }
 
-// Whether the links of a ranked node lead only to ranked nodes, and to no higher rank.
-spec fn Descent.has_sound_ranks(self, links: [List<Size>]) -> Bool {
-  @marks.size == links.size and @ranks.size == links.size and every from, targets in links {
-    if @marks[from] is :ranked {
-      @ranks[from] < @next_rank and every to in targets {
-        to < links.size and @marks[to] is :ranked and @ranks[to] <= @ranks[from]
+// Whether the links of a placed node lead only to placed nodes, and to no higher component.
+spec fn Descent.has_sound_components(self, links: [List<Size>]) -> Bool {
+  @marks.size == links.size and @component_of.size == links.size and every from, targets in links {
+    if @marks[from] is :placed {
+      @component_of[from] < @next_component and every to in targets {
+        to < links.size and @marks[to] is :placed and @component_of[to] <= @component_of[from]
       }
     }
   }
@@ -72,11 +75,11 @@ spec fn Descent.has_sound_path(self) -> Bool {
 
 // A frame's `low` is a bound on where links lead, both those of its own that have been dealt with
 // and all those of the nodes that it has left open. So if that's its own position, no link leads
-// from those nodes to an earlier open one, and they can be ranked.
+// from those nodes to an earlier open one, and they can be placed.
 spec fn Descent.is_descent_of(self, links: [List<Size>]) -> Bool {
-  can_rank(links)
+  is_well_formed(links)
     and @is_consistent()
-    and @has_sound_ranks(links)
+    and @has_sound_components(links)
     and @has_sound_path()
     and (every frame in @path {
       targets = links[@open[frame.at]]
