@@ -11,7 +11,7 @@ import ./adjacency { edges_of, has_link, is_ranked, marked }
 import ./detours { Detours, are_exits }
 import ./ordering { is_rising }
 import ./rank { Rank }
-import ./ranking
+import ./ranking { Ranking }
 import ./reach { is_needed, is_subset, reaches, without }
 import ./retiring { has_detour, is_bridging }
 import ./search { Search }
@@ -44,11 +44,10 @@ fn bypass(links: [List<Size>], is_retired: [Bool], pins: [List<Size>]) -> List<L
   claim every node in 0..links.size { is_bypassed_at(result, links, is_retired, pins, node) }
 
   // A bridge stands for a path, so it doesn't lead to a higher rank either.
-  ranks = ranking.ranks_of(links)
+  Ranking { ranks, order } = Ranking.of(links)
   var search = Search.new(ranks), detours = Detours.new(links, is_retired), bypassed = copy links
 
   // In this order, a search meets retired nodes only inside a loop.
-  order = ranking.lowest_first(ranks.map(rank => rank.component))
   for at, node in order {
     invariant search.fits(bypassed) and keeps_relations(bypassed, links, is_retired, pins)
     invariant is_bypassed_for(bypassed, links, is_retired, pins, order[..at])
@@ -57,7 +56,7 @@ fn bypass(links: [List<Size>], is_retired: [Bool], pins: [List<Size>]) -> List<L
     spec before = bypassed
     _ = search.relink(edit bypassed, node, detours.exits(links, node))
     spec widened = bypassed
-    proof exits_keep_ranks(before, widened, links, is_retired, ranks, node)
+    proof exits_keep_ranks(before, widened, links, is_retired, search.ranks, node)
     proof exits_keep_relations(before, widened, links, is_retired, pins, order[..at], node)
     thinning.thin_node(edit search, edit bypassed, pins, node)
     proof turn_bypasses(before, widened, bypassed, links, is_retired, pins, order[..at], node)

@@ -1,7 +1,7 @@
 // Finds paths between numbered nodes. Pairs that start at the same node share one search.
 
 import ./adjacency { edges_of, is_ranked }
-import ./ranking
+import ./ranking { Ranking }
 import ./reach { is_shortest_path, reaches }
 import ./search { Search, found_by_fewest_links }
 
@@ -28,7 +28,7 @@ pub fn shortest_paths(links: [List<Size>], pairs: [(Size, Size)]) -> List<List<S
     is_shortest_path(edges_of(links), result[at], pair.0, pair.1)
   }
 
-  var search = Search.new(ranking.ranks_of(links)), paths = List.filled(pairs.size, List<Size>())
+  var search = Search.new(Ranking.of(links).ranks), paths = List.filled(pairs.size, List<Size>())
   for source, group in group_by_source(links.size, pairs) {
     search.restart(links[source], goals_of(pairs, group))
     for done, at in group {
@@ -70,7 +70,7 @@ pub fn find_unreachable(links: [List<Size>], pairs: [(Size, Size)], pick: Pick) 
     every at, pair in pairs { at >= first or reaches(edges_of(links), pair.0, pair.1) }
   }
 
-  var search = Search.new(ranking.ranks_of(links)), first: Size = pairs.size
+  var search = Search.new(Ranking.of(links).ranks), first: Size = pairs.size
   for source, group in group_by_source(links.size, pairs) {
     search.restart(links[source], goals_of(pairs, group))
     for done, at in group {

@@ -7,16 +7,21 @@ import ./ordering { has_no_repeats }
 import ./rank { Rank }
 import ./terms
 
-pub fn ranks_of(links: [List<Size>]) -> List<Rank> {
+// Each node's rank, and every node in order, from the lowest component to the highest. So a node
+// comes after those that it links to, unless they share a loop.
+pub data Ranking { ranks: List<Rank>, order: List<Size> }
+
+pub fn Ranking.of(links: [List<Size>]) -> Ranking {
   proved require is_well_formed(links)
-  claim is_ranked(links, result)
+  claim is_ranked(links, result.ranks) and has_no_repeats(result.order)
+  claim every node: Size { result.order.has(node) == (node < links.size) }
 
   component_of = components.components_of(links)
   order = lowest_first(component_of)
   levels = levels_of(links, component_of, order)
   term_of = terms.terms_of(links, order)
   next_terms = next_terms_of(links, component_of, order, term_of)
-  List.filled_by(links.size, node => {
+  ranks = List.filled_by(links.size, node => {
     component = component_of[node]
     Rank {
       component,
@@ -25,6 +30,8 @@ pub fn ranks_of(links: [List<Size>]) -> List<Rank> {
       next_term: next_terms[component],
     }
   })
+
+  Ranking { ranks, order }
 }
 
 // Returns each component's level, which is one less than the lowest of those that link to it.
@@ -86,7 +93,7 @@ fn next_terms_of(
 }
 
 // Returns every node, from the lowest component to the highest.
-pub fn lowest_first(component_of: [u32]) -> List<Size> {
+fn lowest_first(component_of: [u32]) -> List<Size> {
   claim is_lowest_first(result, component_of) and has_no_repeats(result)
 
   var nodes = List.filled_by(component_of.size, node => Size(node))

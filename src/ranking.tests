@@ -5,7 +5,7 @@ test "a link leads to a lower level, unless it's on a loop" (node_count: NodeCou
   edges = model.sample(node_count, seed).edges
   var links = List.filled(node_count, List<Size>())
   for (from, to) in edges { links[from].push(to) }
-  ranks = ranks_of(links)
+  ranks = Ranking.of(links).ranks
   relations = model.relations(edges)
 
   for (from, to) in edges {
@@ -16,6 +16,6 @@ test "a link leads to a lower level, unless it's on a loop" (node_count: NodeCou
 
 test "of two nodes in one term, neither may lead to the other, even if their tracks start apart" {
   // The tracks are 0 to 3 and 4 to 5, and node 6 leads to both.
-  ranks = ranks_of([[1], [2], [3], [], [5], [], [2, 4]])
+  ranks = Ranking.of([[1], [2], [3], [], [5], [], [2, 4]]).ranks
   expect not ranks[2].may_lead_to(ranks[4]) and not ranks[4].may_lead_to(ranks[2])
 }

@@ -1,12 +1,11 @@
 import random
 import /tests/model { NodeCount }
-import ./components
-import ./ranking
+import ./ranking { Ranking }
 
 fn laid_out(node_count: Size, edges: [(Int, Int)]) -> List<Int> {
   var links = List.filled(node_count, List<Size>())
   for (from, to) in edges { links[from].push(to) }
-  terms_of(links, ranking.lowest_first(components.components_of(links)))
+  terms_of(links, Ranking.of(links).order)
 }
 
 // Any terms would be safe, so no proof would notice bad ones. They'd just be slow.

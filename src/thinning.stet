@@ -8,7 +8,7 @@
 part proofs/thinning
 
 import ./adjacency { are_below, covers, edges_of, has_link }
-import ./ranking
+import ./ranking { Ranking }
 import ./reach { implies, is_needed, is_subset, reaches }
 import ./search { Search }
 
@@ -21,12 +21,11 @@ pub fn thin(edit links: List<List<Size>>, pins: [List<Size>]) {
     edges_of(pins).has(edge) or is_needed(edges_of(links), edge)
   }
 
-  ranks = ranking.ranks_of(links)
+  Ranking { ranks, order } = Ranking.of(links)
   var search = Search.new(ranks)
+  proof reach.implies_itself(edges_of(links))
 
   // In this order, most of what a search passes through has been thinned already.
-  order = ranking.lowest_first(ranks.map(rank => rank.component))
-  proof reach.implies_itself(edges_of(links))
   for at, node in order {
     invariant search.fits(links) and is_thinning(old links, pins, links)
     invariant every earlier in order[..at] { is_thin_at(links, pins, earlier) }
