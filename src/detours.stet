@@ -23,7 +23,7 @@ pub fn Detours.new(links: [List<Size>], is_retired: [Bool]) -> Detours {
     } else {
       []
     }),
-    // Ranks would skip nothing in a search for every exit.
+    // Ranks would skip nothing in a search for every exit, and would change the exits' order.
     search: Search.unranked(links.size),
   }
 }
@@ -79,8 +79,7 @@ fn Detours.start_at(edit self, links: [List<Size>], source: Size) {
   proved require @is_for(links, @is_retired), source < links.size
   claim @is_for(links, old @is_retired) and @is_started_at(links, source)
 
-  // All nodes rank the same, so one goal stands for them all.
-  @search.restart(links[source], [source])
+  @search.restart_for_all(links[source])
 }
 
 // Carries on with a search that was started at `source`.

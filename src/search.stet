@@ -14,25 +14,35 @@ import ./reach
 // that were followed from a start.
 type Visit { node: Size, parent: Size?, depth: ProofOnly<Size> }
 
+// What a search has to go by.
+type Guide =
+  // Nothing. The search skips no node, and follows each node's links in their order.
+  | unranked
+  // Each node's rank, and the hubs whose links have been sorted by those.
+  | ranked(List<Rank>, Hubs)
+
 pub type Search {
   // The nodes that have been found, in order. Those from `expanded` on are the queue.
   visits: List<Visit> = [],
   expanded: Size = 0,
   // Each node's position in `visits`.
   positions: List<Size?>,
-  // No link leads to a higher rank, so a node whose rank can't reach `floor` can't lead to a goal.
+  guide: Guide,
+  // The guide's ranks, for the claims. In an unranked search, each node has the lowest.
   pub readonly ranks: ProofOnly<List<Rank>>,
-  // The same ranks. An unranked search stores none, and takes each to be the lowest.
-  stored_ranks: List<Rank>,
+  // A rank that's as low as each goal's, and in as late a term. No link leads to a higher rank, so
+  // the search skips a node that's below the floor. It follows no links from one that leads only to
+  // later terms than the floor's, since those are past every goal.
   pub readonly floor: Rank = rank.lowest,
   pub readonly starts: ProofOnly<List<Size>> = proof_only([]),
   // The goals that lead to no other, and so matter only for their own sake.
   dead_ends: List<Size> = [],
-  hubs: Hubs = Hubs.new(),
 }
   claim @positions.size == @ranks.size and @expanded <= @visits.size
-  claim @stored_ranks == @ranks
-    or (@stored_ranks.is_empty() and every each in @ranks { each == rank.lowest })
+  claim match @guide {
+    :unranked => every each in @ranks { each == rank.lowest }
+    :ranked(ranks, _) => ranks == @ranks
+  }
   claim every goal in @dead_ends { goal < @ranks.size and @ranks[goal].has_floor(@floor) }
   claim every at, visit in @visits {
     visit.node < @positions.size and @positions[visit.node] == at
@@ -52,31 +62,31 @@ pub type Search {
 pub fn Search.new(take ranks: List<Rank>) -> Search {
   claim result.ranks == old ranks
 
-  Search { positions: List.filled(ranks.size, none), ranks: proof_only(ranks), stored_ranks: ranks }
+  Search {
+    positions: List.filled(ranks.size, none),
+    ranks: proof_only(ranks),
+    guide: :ranked(ranks, Hubs.new()),
+  }
 }
 
-// A search that skips nothing, and follows each node's links in their order.
+// A search that needs no ranks, and finds the nodes in an order that only their links decide.
 pub fn Search.unranked(node_count: Size) -> Search {
   claim result.ranks == List.filled(node_count, rank.lowest)
 
   Search {
     positions: List.filled(node_count, none),
     ranks: proof_only(List.filled(node_count, rank.lowest)),
-    stored_ranks: [],
+    guide: :unranked,
   }
 }
 
-// Forgets what was found. This takes time for those nodes alone, so many small searches of a large
-// graph stay cheap. `goals` lists every node that `find` will be asked about.
+// Begins a search for `goals`, which lists every node that `find` will be asked about.
 pub fn Search.restart(edit self, starts: [Size], goals: [Size]) {
   proved require are_below(starts, @ranks.size), are_below(goals, @ranks.size)
   claim @ranks == old @ranks and @starts == starts and @is_fresh()
   claim every goal in goals { @can_find(goal) }
 
-  for visit in @visits { @positions[visit.node] = none }
-
-  @visits.clear()
-  @expanded = 0
+  @clear()
   var floor = rank.highest
   for at, goal in goals {
     invariant every earlier in goals[..at] { @ranks[earlier].has_floor(floor) }
@@ -86,8 +96,28 @@ pub fn Search.restart(edit self, starts: [Size], goals: [Size]) {
 
   @dead_ends = goals.filter(goal => not @rank_of(goal).may_lead_to(floor))
   @floor = floor
-  @starts = proof_only([])
   for start in starts { @add_start(start) }
+}
+
+// Begins a search that may be asked about any node, and so skips none.
+pub fn Search.restart_for_all(edit self, starts: [Size]) {
+  proved require are_below(starts, @ranks.size)
+  claim @ranks == old @ranks and @starts == starts and @is_fresh() and @floor == rank.lowest
+
+  @clear()
+  for start in starts { @add_start(start) }
+}
+
+// Forgets the starts, the goals and what was found. This takes time for the nodes that were found
+// alone, so many small searches of a large graph stay cheap.
+fn Search.clear(edit self) {
+  for visit in @visits { @positions[visit.node] = none }
+
+  @visits.clear()
+  @expanded = 0
+  @starts = proof_only([])
+  @dead_ends.clear()
+  @floor = rank.lowest
 }
 
 // Gives `node` new links, and returns those that it had.
@@ -99,7 +129,7 @@ pub fn Search.relink(
 ) -> List<Size> {
   proved require node < links.size
 
-  @hubs.forget(node)
+  if edit @guide is :ranked(_, sorted) { sorted.forget(node) }
   replace(edit links[node], targets)
 }
 
@@ -194,12 +224,17 @@ inline fn Search.expand(edit self, links: [List<Size>]) {
   claim if (old self).is_layered(links) { @is_layered(links) }
 
   node = @visits[@expanded].node
-  if @rank_of(node).may_lead_to(@floor) {
-    if hubs.is_worth_shortlisting(links[node], @dead_ends) and not @stored_ranks.is_empty() {
-      shortlist = @hubs.shortlist(links, @stored_ranks, node, @floor.term, @dead_ends)
-      @follow(proof_only(links), shortlist)
-    } else {
-      @follow(proof_only(links), links[node])
+  match edit @guide {
+    // The order of the links settles which bridges are chosen, and which shortest path `Graph.path`
+    // gives. A shortlist is in another order, so it would change both.
+    :unranked => @follow(proof_only(links), links[node])
+    :ranked(ranks, sorted) => if ranks[node].may_lead_to(@floor) {
+      if hubs.is_worth_shortlisting(links[node], @dead_ends) {
+        shortlist = sorted.shortlist(links, ranks, node, @floor.term, @dead_ends)
+        @follow(proof_only(links), shortlist)
+      } else {
+        @follow(proof_only(links), links[node])
+      }
     }
   }
 
@@ -234,7 +269,10 @@ fn Search.visit(edit self, node: Size, parent: Size?) {
 }
 
 inline fn Search.rank_of(self, node: Size) -> Rank {
-  if @stored_ranks.is_empty() { rank.lowest } else { @stored_ranks[node] }
+  match @guide {
+    :unranked => rank.lowest
+    :ranked(ranks, _) => ranks[node]
+  }
 }
 
 // The claims above are written in these terms.
@@ -270,7 +308,7 @@ pub spec fn Search.is_fresh(self) -> Bool {
 
 // Whether what the search remembers from one restart to the next is true of these links.
 pub spec fn Search.fits(self, links: [List<Size>]) -> Bool {
-  is_ranked(links, @ranks) and @hubs.is_for(links, @ranks)
+  is_ranked(links, @ranks) and if @guide is :ranked(_, sorted) { sorted.is_for(links, @ranks) }
 }
 
 // Whether the search has followed only these links, and has skipped none that matters.
