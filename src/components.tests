@@ -6,9 +6,7 @@ test "nodes share a component only if each reaches the other, and no link leads 
   seed: u32,
 ) {
   edges = model.sample(node_count, seed).edges
-  var links = List.filled(node_count, List<Size>())
-  for (from, to) in edges { links[from].push(to) }
-  component_of = components_of(links)
+  component_of = components_of(model.links_of(node_count, edges))
   relations = model.relations(edges)
 
   expect edges.all(((from, to)) => component_of[to] <= component_of[from])

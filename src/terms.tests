@@ -3,8 +3,7 @@ import /tests/model { NodeCount }
 import ./ranking { Ranking }
 
 fn laid_out(node_count: Size, edges: [(Int, Int)]) -> List<Int> {
-  var links = List.filled(node_count, List<Size>())
-  for (from, to) in edges { links[from].push(to) }
+  links = model.links_of(node_count, edges)
   terms_of(links, Ranking.of(links).order)
 }
 

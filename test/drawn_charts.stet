@@ -3,10 +3,10 @@
 
 import random
 import ./support/charts {
-  Chart, Counts, check_each_call, check_reducing, check_retiring, numbers_below, shuffled, turned,
-  with_shortcuts, with_shortcuts_everywhere,
+  Chart, Counts, check_each_call, check_reducing, check_retiring, shuffled, turned, with_shortcuts,
+  with_shortcuts_everywhere,
 }
-import ./support/plain { Edge }
+import ./support/plain { Edge, numbers_below }
 
 // The `size` nodes from number `first` on.
 data Group { first: Int, size: Int }

@@ -4,7 +4,7 @@
 import leangraph { Graph, Reduction, Retirement }
 import random
 import ./support/judge { Sample }
-import ./support/plain { Edge, PlainGraph }
+import ./support/plain { Edge, PlainGraph, numbers_below }
 
 type WrongAnswer = nodes | thinned | unwanted | missing_path(Edge) | comparison
 
@@ -61,7 +61,7 @@ fn with_pins(sample: Sample) -> Sample {
 }
 
 fn run(shape: Str, sample: Sample) {
-  nodes = List.filled_by(sample.node_count, node => node)
+  nodes = numbers_below(sample.node_count)
   start = Clock.monotonic()
   graph = Graph<Int>.new(nodes, sample.edges)
   reduction = graph.reduce(sample.pinned)
@@ -108,7 +108,7 @@ fn check_comparisons(graph: Graph<Int>, lean: Graph<Int>, pinned: [Edge]) {
 // Names as unwanted half of the edges that go when the sample is listed backward. So they can all
 // be spared, though in a loop many of them would otherwise stay.
 fn run_with_unwanted(shape: Str, sample: Sample) {
-  nodes = List.filled_by(sample.node_count, node => node)
+  nodes = numbers_below(sample.node_count)
   backward = Graph<Int>.new(nodes.reversed(), sample.edges.reversed()).reduce(sample.pinned)
   var rng = random.new(5)
   unwanted = backward.dropped.map(dropped => dropped.edge).filter(_ => rng.below(2) == 0)
@@ -130,7 +130,7 @@ fn run_with_unwanted(shape: Str, sample: Sample) {
 
 // Retires `count` random nodes, with those of the sample's pins that have no retired end.
 fn run_retiring(shape: Str, sample: Sample, count: Size) {
-  nodes = List.filled_by(sample.node_count, node => node)
+  nodes = numbers_below(sample.node_count)
   var rng = random.new(4), retired = copy nodes
   rng.shuffle(edit retired)
   retired.truncate(count)

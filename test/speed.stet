@@ -7,11 +7,10 @@
 import leangraph { Bridge, Dropped, Graph, Retirement }
 import random
 import ./support/charts {
-  Chart, Fault, check_each_call, check_reducing, numbers_below, shuffled, turned, with_shortcuts,
-  with_spare,
+  Chart, Fault, check_each_call, check_reducing, shuffled, turned, with_shortcuts, with_spare,
 }
 import ./support/judge { Sample }
-import ./support/plain { Edge }
+import ./support/plain { Edge, numbers_below }
 
 const time_limit = 15s
 const unwanted_time_limit = 10s

@@ -4,9 +4,9 @@
 import leangraph { Bridge }
 import random
 import ./support/charts {
-  Chart, Counts, Fault, check_retiring, each_form, numbers_below, reduce_each_form, with_shortcuts,
-  with_spare,
+  Chart, Counts, Fault, check_retiring, each_form, reduce_each_form, with_shortcuts, with_spare,
 }
+import ./support/plain { numbers_below }
 
 // Many courses lead to one exam, which leads to many more. Each early course also points straight
 // at one late course.

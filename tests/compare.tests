@@ -1,4 +1,5 @@
 import leangraph { Graph }
+import /test/support/plain { numbers_below }
 import ./model { Node }
 import ./spelling { chart }
 
@@ -36,8 +37,8 @@ test "comparisons agree with the model" (
 ) {
   our_edges = model.plain_edges(common + ours)
   their_edges = model.plain_edges(theirs + common)
-  graph = Graph<Int>.new(model.numbers_below(7), our_edges)
-  other = Graph<Int>.new(model.numbers_below(8).reversed(), their_edges)
+  graph = Graph<Int>.new(numbers_below(7), our_edges)
+  other = Graph<Int>.new(numbers_below(8).reversed(), their_edges)
   here = model.relations(our_edges)
   there = model.relations(their_edges)
 

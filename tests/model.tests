@@ -1,14 +1,37 @@
 // A slow, plain account of reachability, which shares no code with the package.
 
 import random
+import /test/support/plain { numbers_below }
 
 // With so few nodes, random edges often form loops and shortcuts.
 pub type Node = Int where 0 <= it < 7
 
-pub fn numbers_below(count: Size) -> List<Int> { List.filled_by(count, number => number) }
-
 pub fn plain_edges(edges: [(Node, Node)]) -> List<(Int, Int)> {
   edges.map(((from, to)) => (Int(from), Int(to)))
+}
+
+// For each node, those that it points to. The modules in src/ take a graph in this form.
+pub fn links_of(node_count: Size, edges: [(Int, Int)]) -> List<List<Size>> {
+  var links = List.filled(node_count, List<Size>())
+  for (from, to) in edges { links[from].push(to) }
+  links
+}
+
+// Every choice among `items`, each in their order.
+pub fn subsets<T: Copy + Owned>(items: [T]) -> List<List<T>> {
+  var chosen = List.filled(1, List<T>())
+  for item in items { chosen += chosen.map(earlier => earlier + [item]) }
+  chosen
+}
+
+// The edges of every graph whose nodes are 0, 1 and 2.
+pub fn graphs_of_three() -> List<List<(Int, Int)>> {
+  subsets(List.filled_by(9, at => (at / 3, at % 3)))
+}
+
+test "no choice is left out" {
+  expect subsets<Int>([1, 2]) == [[], [1], [2], [1, 2]]
+  expect Set.of(graphs_of_three()).size == 2.pow(9)
 }
 
 // Enough nodes for long paths, and for rival ones that differ by a single edge.

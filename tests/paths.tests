@@ -1,4 +1,5 @@
 import leangraph { Dropped, Graph }
+import /test/support/plain { numbers_below }
 import ./model { Node, NodeCount }
 
 test "a path is a shortest one, and follows the arrows" {
@@ -41,7 +42,7 @@ fn expect_shortest_paths(nodes: [Int], edges: [(Int, Int)]) {
 }
 
 test "paths agree with the model" (drawn: List<(Node, Node)>) {
-  expect_shortest_paths(model.numbers_below(7), model.plain_edges(drawn))
+  expect_shortest_paths(numbers_below(7), model.plain_edges(drawn))
 }
 
 test "long paths agree with the model" (node_count: NodeCount, seed: u32) {

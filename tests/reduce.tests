@@ -1,9 +1,10 @@
 import leangraph { Dropped, Graph, UnknownPin }
+import /test/support/plain { numbers_below }
 import ./model { Node, NodeCount }
 import ./spelling { arrows, chart, explained }
 
 fn kept(edges: [(Int, Int)], pinned: [(Int, Int)] = []) -> List<(Int, Int)> {
-  Graph<Int>.new(model.numbers_below(7), edges).reduce(pinned).graph.edges
+  Graph<Int>.new(numbers_below(7), edges).reduce(pinned).graph.edges
 }
 
 test "a shortcut goes, wherever it's listed" {
@@ -69,7 +70,7 @@ test "a replacement path takes the shorter of two long ways, whichever is listed
   long_way = List.filled_by(20, at => (at, at + 1))
   short_way = [(0, 21)] + List.filled_by(17, at => (at + 21, at + 22)) + [(38, 20)]
   ways = each(long_way + short_way, short_way + long_way)
-  reduction = Graph<Int>.new(model.numbers_below(39), [(0, 20)] + ways).reduce()
+  reduction = Graph<Int>.new(numbers_below(39), [(0, 20)] + ways).reduce()
   path = [0] + List.filled_by(18, at => at + 21) + [20]
   expect reduction.dropped == [Dropped<Int> { edge: (0, 20), path }]
 }
@@ -107,8 +108,8 @@ pub fn expect_rules(
 test "the rules hold for an empty graph" { expect_rules([], [], []) }
 
 test "the rules hold for random graphs" (free: List<(Node, Node)>, pinned: List<(Node, Node)>) {
-  expect_rules(model.numbers_below(7), model.plain_edges(free), [])
-  expect_rules(model.numbers_below(7), model.plain_edges(free + pinned), model.plain_edges(pinned))
+  expect_rules(numbers_below(7), model.plain_edges(free), [])
+  expect_rules(numbers_below(7), model.plain_edges(free + pinned), model.plain_edges(pinned))
 }
 
 test "the rules hold for graphs with long paths" (node_count: NodeCount, seed: u32) {
@@ -117,15 +118,7 @@ test "the rules hold for graphs with long paths" (node_count: NodeCount, seed: u
 }
 
 test "the rules hold for every graph of three nodes, with every choice of pins" {
-  // Each of the nine edges has a digit in base 3: absent, free or pinned.
-  for code in 0..3.pow(9) {
-    var edges = List<(Int, Int)>(), pinned = List<(Int, Int)>()
-    for place in 0..9 {
-      digit = code / 3.pow(place) % 3
-      if digit >= 1 { edges.push((place / 3, place % 3)) }
-      if digit == 2 { pinned.push((place / 3, place % 3)) }
-    }
-
-    expect_rules([0, 1, 2], edges, pinned)
+  for edges in model.graphs_of_three() {
+    for pinned in model.subsets(edges) { expect_rules([0, 1, 2], edges, pinned) }
   }
 }

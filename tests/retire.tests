@@ -2,6 +2,7 @@
 
 import leangraph { Bridge, Dropped, Graph }
 import random
+import /test/support/plain { numbers_below }
 import ./model { Node, NodeCount }
 
 fn expect_rules(nodes: [Int], edges: [(Int, Int)], retired: [Int], pinned: [(Int, Int)]) {
@@ -65,7 +66,7 @@ test "the rules hold for random graphs" (
   pinned: List<(Node, Node)>,
   is_retired: [Bool; 7],
 ) {
-  nodes = model.numbers_below(7)
+  nodes = numbers_below(7)
   retired = nodes.filter(node => is_retired[node])
   pins = model.edges_between_remaining(model.plain_edges(pinned), retired)
   expect_rules(nodes, model.plain_edges(free), retired, [])
@@ -78,16 +79,11 @@ test "the rules hold for graphs with long paths" (node_count: NodeCount, seed: u
 }
 
 test "the rules hold for every graph of three nodes, with every choice of nodes to retire" {
-  nodes = model.numbers_below(3)
-  for edge_bits in 0..1 << 9 {
-    edges = model.numbers_below(9).filter(at => has_bit(edge_bits, at)).map(at => (at / 3, at % 3))
-    for retired_bits in 0..1 << 3 {
-      expect_rules(nodes, edges, nodes.filter(node => has_bit(retired_bits, node)), [])
-    }
+  nodes = [0, 1, 2]
+  for edges in model.graphs_of_three() {
+    for retired in model.subsets(nodes) { expect_rules(nodes, edges, retired, []) }
   }
 }
-
-fn has_bit(bits: Int, place: Int) -> Bool { bits / 2.pow(place) % 2 == 1 }
 
 test "retiring nothing is reducing" (node_count: NodeCount, seed: u32) {
   Request { graph, pinned, .. } = request(node_count, seed)

@@ -2,6 +2,7 @@
 
 import leangraph { Graph, NeededUnwanted }
 import random
+import /test/support/plain { numbers_below }
 import ./model { Node, NodeCount, Sample }
 import ./reduce
 
@@ -40,7 +41,7 @@ test "the rules hold for random graphs" (
   seed: u32,
 ) {
   pinned = model.plain_edges(pins)
-  sample = Sample { nodes: model.numbers_below(7), edges: model.plain_edges(edges + pins), pinned }
+  sample = Sample { nodes: numbers_below(7), edges: model.plain_edges(edges + pins), pinned }
   unwanted = some_edges(sample, seed)
   expect_rules(sample, unwanted)
   expect_rules(sample, sparable(sample, unwanted))
@@ -54,16 +55,9 @@ test "the rules hold for graphs with long paths" (node_count: NodeCount, seed: u
 }
 
 test "the rules hold for every graph of three nodes, with every choice of unwanted edges" {
-  // Each of the nine edges has a digit in base 3: absent, wanted or unwanted.
-  for code in 0..3.pow(9) {
-    var edges = List<(Int, Int)>(), unwanted = List<(Int, Int)>()
-    for place in 0..9 {
-      digit = code / 3.pow(place) % 3
-      if digit >= 1 { edges.push((place / 3, place % 3)) }
-      if digit == 2 { unwanted.push((place / 3, place % 3)) }
-    }
-
-    expect_rules(Sample { nodes: [0, 1, 2], edges, pinned: [] }, unwanted)
+  for edges in model.graphs_of_three() {
+    sample = Sample { nodes: [0, 1, 2], edges, pinned: [] }
+    for unwanted in model.subsets(edges) { expect_rules(sample, unwanted) }
   }
 }
 

@@ -12,8 +12,6 @@ pub type Fault = too_slow | wrong_answer
 // `spare` lists those of the edges that should be dropped.
 pub data Chart { nodes: List<Int>, edges: List<Edge>, spare: List<Edge> = [] }
 
-pub fn numbers_below(count: Size) -> List<Int> { List.filled_by(count, number => number) }
-
 pub fn shuffled(edit rng: random.Rng, take chart: Chart) -> Chart {
   rng.shuffle(edit chart.nodes)
   rng.shuffle(edit chart.edges)

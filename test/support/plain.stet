@@ -2,6 +2,8 @@
 
 pub type Edge = (Int, Int)
 
+pub fn numbers_below(count: Size) -> List<Int> { List.filled_by(count, number => number) }
+
 // The nodes are the numbers below `targets.size`.
 pub type PlainGraph {
   targets: List<List<Int>>,
