@@ -101,11 +101,27 @@ pub fn expect_rules(
     == graph.edges.filter(edge => not lean.edges.has(edge))
   for Dropped { edge, path } in reduction.dropped {
     expect model.is_path(lean.edges, path, edge.0, edge.1)
-    expect path.size - 1 == distances[edge] and lean.path(edge.0, edge.1) == path
+    expect path.size - 1 == distances[edge]
+
+    // The rule is just that both paths are shortest. They're also the same one, but only in a graph
+    // without a hub, whose edges `reduce` may take in another order than `path` does.
+    asked = lean.path(edge.0, edge.1) else []
+    expect asked.size == path.size
+    expect asked == path or has_hub(lean)
   }
 }
 
+// Whether a node has so many edges out that src/hubs.stet may sort them.
+fn has_hub(graph: Graph<Int>) -> Bool {
+  graph.nodes.any(node => graph.edges.count(edge => edge.0 == node) >= 32)
+}
+
 test "the rules hold for an empty graph" { expect_rules([], [], []) }
+
+test "the rules hold for a graph with a hub" {
+  fan = List.filled_by(100, at => (1, 102 - at))
+  expect_rules(numbers_below(103), [(0, 1)] + fan + [(3, 2), (102, 2), (0, 2)], [])
+}
 
 test "the rules hold for random graphs" (free: List<(Node, Node)>, pinned: List<(Node, Node)>) {
   expect_rules(numbers_below(7), model.plain_edges(free), [])
