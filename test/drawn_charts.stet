@@ -2,11 +2,9 @@
 // draws one of each kind, or as many as its argument says.
 
 import random
-import ./support/charts {
-  Chart, Counts, check_each_call, check_reducing, check_retiring, shuffled, turned, with_shortcuts,
-  with_shortcuts_everywhere,
-}
+import ./support/charts { Chart, shuffled, turned, with_shortcuts, with_shortcuts_everywhere }
 import ./support/plain { Edge, numbers_below }
+import ./support/timing { Counts, check_each_call, check_reducing, check_retiring }
 
 // The `size` nodes from number `first` on.
 data Group { first: Int, size: Int }

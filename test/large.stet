@@ -3,23 +3,25 @@
 
 import leangraph { Graph, Reduction, Retirement }
 import random
-import ./support/judge { Sample }
+import ./support/charts { Chart }
+import ./support/judge
 import ./support/plain { Edge, PlainGraph, numbers_below }
 
 type WrongAnswer = nodes | thinned | unwanted | missing_path(Edge) | comparison
 
 // Each node points to the next `reach` nodes.
-fn chain(node_count: Size, reach: Size) -> Sample {
+fn chain(node_count: Size, reach: Size) -> Chart {
   var edges = List<Edge>()
   for from in 0..node_count {
     for to in from + 1..min(from + 1 + reach, node_count) { edges.push((from, to)) }
   }
 
-  Sample { node_count, edges, needed: edges.filter(((from, to)) => to == from + 1) }
+  spare = edges.filter(((from, to)) => to != from + 1)
+  Chart { nodes: numbers_below(node_count), edges, spare }
 }
 
 // Each cell points right, down and diagonally.
-fn grid(side: Size) -> Sample {
+fn grid(side: Size) -> Chart {
   var edges = List<Edge>()
   for cell in 0..side * side {
     has_right = cell % side < side - 1
@@ -29,54 +31,54 @@ fn grid(side: Size) -> Sample {
     if has_below { edges.push((cell, cell + side)) }
   }
 
-  needed = edges.filter(((from, to)) => to != from + side + 1)
-  Sample { node_count: side * side, edges, needed }
+  spare = edges.filter(((from, to)) => to == from + side + 1)
+  Chart { nodes: numbers_below(side * side), edges, spare }
 }
 
-fn star(node_count: Size) -> Sample {
+fn star(node_count: Size) -> Chart {
   edges = List.filled_by(node_count - 1, at => (0, at + 1))
-  Sample { node_count, edges, needed: edges }
+  Chart { nodes: numbers_below(node_count), edges }
 }
 
-fn ring(node_count: Size) -> Sample {
+fn ring(node_count: Size) -> Chart {
   edges = List.filled_by(node_count, at => (at, (at + 1) % node_count))
-  Sample { node_count, edges, needed: edges }
+  Chart { nodes: numbers_below(node_count), edges }
 }
 
-fn tangle(node_count: Size, edge_count: Size) -> Sample {
+fn tangle(node_count: Size, edge_count: Size) -> Chart {
   var rng = random.new(1)
   edges = List.filled_by(edge_count, _ => (rng.below(node_count), rng.below(node_count)))
-  Sample { node_count, edges }
+  Chart { nodes: numbers_below(node_count), edges, spare: none }
 }
 
-fn without_loops(sample: Sample) -> Sample {
-  edges = sample.edges.filter(((a, b)) => a != b).map(((a, b)) => (min(a, b), max(a, b)))
-  Sample { ..sample, edges }
+fn without_loops(chart: Chart) -> Chart {
+  edges = chart.edges.filter(((a, b)) => a != b).map(((a, b)) => (min(a, b), max(a, b)))
+  Chart { ..chart, edges }
 }
 
 // Pins about one edge in twenty.
-fn with_pins(sample: Sample) -> Sample {
+fn with_pins(chart: Chart) -> Chart {
   var rng = random.new(2)
-  Sample { ..sample, pinned: sample.edges.filter(_ => rng.below(20) == 0) }
+  Chart { ..chart, pinned: chart.edges.filter(_ => rng.below(20) == 0) }
 }
 
-fn run(shape: Str, sample: Sample) {
-  nodes = numbers_below(sample.node_count)
+fn run(shape: Str, chart: Chart) {
+  nodes = chart.nodes
   start = Clock.monotonic()
-  graph = Graph<Int>.new(nodes, sample.edges)
-  reduction = graph.reduce(sample.pinned)
+  graph = Graph<Int>.new(nodes, chart.edges)
+  reduction = graph.reduce(chart.pinned)
   elapsed = Clock.monotonic() - start
 
   lean = reduction.graph
   Console.print(
-    "{shape}: {nodes.size} nodes, {sample.pinned.size} pins, "
+    "{shape}: {nodes.size} nodes, {chart.pinned.size} pins, "
       + "kept {lean.edges.size} of {graph.edges.size} edges in {elapsed.ms()} ms"
   )
   if lean.nodes != nodes { fail WrongAnswer.nodes }
-  judge.check_reduction(sample, lean.edges, reduction.dropped)
-  if graph.thinned(sample.pinned).edges != lean.edges { fail WrongAnswer.thinned }
+  judge.check_reduction(chart, lean.edges, reduction.dropped)
+  if graph.thinned(chart.pinned).edges != lean.edges { fail WrongAnswer.thinned }
   check_paths(graph)
-  check_comparisons(graph, lean, sample.pinned)
+  check_comparisons(graph, lean, chart.pinned)
 }
 
 // Asks for paths between random nodes, which are far longer than most that replace an edge.
@@ -105,40 +107,40 @@ fn check_comparisons(graph: Graph<Int>, lean: Graph<Int>, pinned: [Edge]) {
   }
 }
 
-// Names as unwanted half of the edges that go when the sample is listed backward. So they can all
+// Names as unwanted half of the edges that go when the chart is listed backward. So they can all
 // be spared, though in a loop many of them would otherwise stay.
-fn run_with_unwanted(shape: Str, sample: Sample) {
-  nodes = numbers_below(sample.node_count)
-  backward = Graph<Int>.new(nodes.reversed(), sample.edges.reversed()).reduce(sample.pinned)
+fn run_with_unwanted(shape: Str, chart: Chart) {
+  nodes = chart.nodes
+  backward = Graph<Int>.new(nodes.reversed(), chart.edges.reversed()).reduce(chart.pinned)
   var rng = random.new(5)
   unwanted = backward.dropped.map(dropped => dropped.edge).filter(_ => rng.below(2) == 0)
 
   start = Clock.monotonic()
-  graph = Graph<Int>.new(nodes, sample.edges)
-  Reduction { graph: lean, dropped } = graph.reduce(sample.pinned, unwanted)
+  graph = Graph<Int>.new(nodes, chart.edges)
+  Reduction { graph: lean, dropped } = graph.reduce(chart.pinned, unwanted)
   elapsed = Clock.monotonic() - start
 
   Console.print(
     "{shape}: {unwanted.size} of {graph.edges.size} edges unwanted, in {elapsed.ms()} ms"
   )
-  judge.check_reduction(sample, lean.edges, dropped)
-  if graph.thinned(sample.pinned, unwanted).edges != lean.edges { fail WrongAnswer.thinned }
+  judge.check_reduction(chart, lean.edges, dropped)
+  if graph.thinned(chart.pinned, unwanted).edges != lean.edges { fail WrongAnswer.thinned }
   gone = Set.of(unwanted)
-  never_drawn = Graph<Int>.new(nodes, sample.edges.filter(edge => not gone.has(edge)))
-  if never_drawn.thinned(sample.pinned).edges != lean.edges { fail WrongAnswer.unwanted }
+  never_drawn = Graph<Int>.new(nodes, chart.edges.filter(edge => not gone.has(edge)))
+  if never_drawn.thinned(chart.pinned).edges != lean.edges { fail WrongAnswer.unwanted }
 }
 
-// Retires `count` random nodes, with those of the sample's pins that have no retired end.
-fn run_retiring(shape: Str, sample: Sample, count: Size) {
-  nodes = numbers_below(sample.node_count)
+// Retires `count` random nodes, with those of the chart's pins that have no retired end.
+fn run_retiring(shape: Str, chart: Chart, count: Size) {
+  nodes = chart.nodes
   var rng = random.new(4), retired = copy nodes
   rng.shuffle(edit retired)
   retired.truncate(count)
   gone = Set.of(retired)
-  pinned = sample.pinned.filter(((from, to)) => not gone.has(from) and not gone.has(to))
+  pinned = chart.pinned.filter(((from, to)) => not gone.has(from) and not gone.has(to))
 
   start = Clock.monotonic()
-  graph = Graph<Int>.new(nodes, sample.edges)
+  graph = Graph<Int>.new(nodes, chart.edges)
   Retirement { graph: lean, bridges, dropped } = graph.retire(retired, pinned)
   elapsed = Clock.monotonic() - start
 
@@ -147,33 +149,33 @@ fn run_retiring(shape: Str, sample: Sample, count: Size) {
       + "in {elapsed.ms()} ms"
   )
   if lean.nodes != nodes.filter(node => not gone.has(node)) { fail WrongAnswer.nodes }
-  request = Sample { node_count: sample.node_count, edges: sample.edges, pinned }
+  request = Chart { ..chart, pinned, spare: none }
   judge.check_retirement(request, retired, lean.edges, bridges, dropped)
   if graph.after_retiring(retired, pinned).edges != lean.edges { fail WrongAnswer.thinned }
 }
 
 fn main() {
-  for (shape, sample) in [
+  for (shape, chart) in [
     ("random, no loops", without_loops(tangle(5_000, 25_000))),
     ("random, with loops", tangle(2_000, 5_000)),
     ("grid", grid(50)),
   ] {
-    run_with_unwanted(shape, with_pins(sample))
-    for count in [10, sample.node_count / 3, sample.node_count - 200] {
-      run_retiring(shape, with_pins(sample), count)
+    run_with_unwanted(shape, with_pins(chart))
+    for count in [10, chart.nodes.size / 3, chart.nodes.size - 200] {
+      run_retiring(shape, with_pins(chart), count)
     }
   }
 
   run("star", star(200_000))
   run("ring", ring(200_000))
-  for (shape, sample) in [
+  for (shape, chart) in [
     ("total order", chain(500, 500)),
     ("random, no loops", without_loops(tangle(20_000, 100_000))),
     ("random, with loops", tangle(5_000, 25_000)),
     ("grid", grid(300)),
     ("chain", chain(200_000, 5)),
   ] {
-    run(shape, sample)
-    run(shape, with_pins(sample))
+    run(shape, chart)
+    run(shape, with_pins(chart))
   }
 }

@@ -2,8 +2,9 @@
 // are side by side. Each is also turned around, shuffled and given a few shortcuts.
 
 import random
-import ./support/charts { Chart, check_reducing, reduce_each_form, with_spare }
+import ./support/charts { Chart, with_spare }
 import ./support/plain { numbers_below }
+import ./support/timing { check_reducing, reduce_each_form }
 
 // The second track starts halfway along the first, and at each step a course leads to both.
 fn staggered_tracks(count: Size) -> Chart {

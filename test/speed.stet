@@ -6,11 +6,10 @@
 
 import leangraph { Bridge, Dropped, Graph, Retirement }
 import random
-import ./support/charts {
-  Chart, Fault, check_each_call, check_reducing, shuffled, turned, with_shortcuts, with_spare,
-}
-import ./support/judge { Sample }
+import ./support/charts { Chart, shuffled, spare_edges, turned, with_shortcuts, with_spare }
+import ./support/judge
 import ./support/plain { Edge, numbers_below }
+import ./support/timing { Fault, check_each_call, check_reducing }
 
 const time_limit = 15s
 const unwanted_time_limit = 10s
@@ -75,7 +74,7 @@ fn run(shape: Str, chart: Chart) {
 
   Console.print("{shape}: {graph.nodes.size} nodes, {graph.edges.size} edges, {elapsed.ms()} ms")
   dropped = Set.of(reduction.dropped.map(entry => entry.edge))
-  if dropped != Set.of(chart.spare) or not is_equivalent { fail Fault.wrong_answer }
+  if dropped != Set.of(spare_edges(chart)) or not is_equivalent { fail Fault.wrong_answer }
   if elapsed > time_limit { fail Fault.too_slow }
 }
 
@@ -133,12 +132,12 @@ fn timed_retirement(shape: Str, chart: Chart, retired: [Int]) -> Retirement<Int>
 fn retire_few_and_most(edit rng: random.Rng, shape: Str, chart: Chart) {
   var nodes = copy chart.nodes
   rng.shuffle(edit nodes)
+
+  // Trying each kept edge would take too long here. large.stet does that on smaller graphs.
+  unsearched = Chart { ..chart, spare: [] }
   for retired in [nodes[..10], nodes[300..]] {
     Retirement { graph, bridges, dropped } = timed_retirement(shape, chart, retired)
-
-    // Trying each kept edge would take too long here. large.stet does that on smaller graphs.
-    sample = Sample { node_count: nodes.size, edges: copy chart.edges, needed: graph.edges }
-    judge.check_retirement(sample, retired, graph.edges, bridges, dropped)
+    judge.check_retirement(unsearched, retired, graph.edges, bridges, dropped)
   }
 }
 

@@ -3,10 +3,9 @@
 
 import leangraph { Bridge }
 import random
-import ./support/charts {
-  Chart, Counts, Fault, check_retiring, each_form, reduce_each_form, with_shortcuts, with_spare,
-}
+import ./support/charts { Chart, each_form, spare_edges, with_shortcuts, with_spare }
 import ./support/plain { numbers_below }
+import ./support/timing { Counts, Fault, check_retiring, reduce_each_form }
 
 // Many courses lead to one exam, which leads to many more. Each early course also points straight
 // at one late course.
@@ -34,7 +33,7 @@ fn retire_fork(edit rng: random.Rng, shape: Str, chart: Chart) {
 
     // A shortcut over the retired node saves a bridge, and any other goes with that node.
     varied = with_shortcuts(edit rng, form, 5)
-    saved = varied.spare.count(((from, to)) => from != 200_000 and to != 200_000)
+    saved = spare_edges(varied).count(((from, to)) => from != 200_000 and to != 200_000)
     _ = check_retiring("{title}, with shortcuts", varied, 200_000, Counts {
       ..counts,
       bridges: counts.bridges - saved,

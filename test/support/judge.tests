@@ -2,7 +2,9 @@
 
 const ways: List<Edge> = [(0, 1), (1, 2), (2, 3), (0, 4), (4, 3)]
 
-fn with_shortcut() -> Sample { Sample { node_count: 5, edges: ways + [(0, 3)] } }
+fn chart_of(edges: [Edge]) -> Chart { Chart { nodes: [0, 1, 2, 3, 4], edges, spare: none } }
+
+fn with_shortcut() -> Chart { chart_of(ways + [(0, 3)]) }
 
 fn shortcut_by(path: [Int]) -> List<Dropped<Int>> { [Dropped<Int> { edge: (0, 3), path }] }
 
@@ -11,26 +13,26 @@ test "a right answer passes" {
 }
 
 test "a path has to be a shortest one, along kept edges" {
-  sample = with_shortcut()
-  expect check_reduction(sample, ways, shortcut_by([0, 1, 2, 3])) fails :not_shortest(_)
-  expect check_reduction(sample, ways, shortcut_by([0, 3])) fails :not_a_path(_)
-  expect check_reduction(sample, ways, shortcut_by([0, 1, 2])) fails :not_a_path(_)
+  chart = with_shortcut()
+  expect check_reduction(chart, ways, shortcut_by([0, 1, 2, 3])) fails :not_shortest(_)
+  expect check_reduction(chart, ways, shortcut_by([0, 3])) fails :not_a_path(_)
+  expect check_reduction(chart, ways, shortcut_by([0, 1, 2])) fails :not_a_path(_)
 }
 
 test "each edge has to be listed once, in its order" {
-  sample = with_shortcut()
+  chart = with_shortcut()
   dropped = shortcut_by([0, 4, 3])
-  expect check_reduction(sample, ways.reversed(), dropped) fails :wrong_kept_list
-  expect check_reduction(sample, ways + [(3, 0)], dropped) fails :wrong_kept_list
-  expect check_reduction(sample, ways, dropped + dropped) fails :wrong_dropped_list
-  expect check_reduction(sample, ways, []) fails :wrong_dropped_list
+  expect check_reduction(chart, ways.reversed(), dropped) fails :wrong_kept_list
+  expect check_reduction(chart, ways + [(3, 0)], dropped) fails :wrong_kept_list
+  expect check_reduction(chart, ways, dropped + dropped) fails :wrong_dropped_list
+  expect check_reduction(chart, ways, []) fails :wrong_dropped_list
 }
 
 test "a shortcut has to stay if it's pinned, and go if it isn't" {
-  sample = Sample { ..with_shortcut(), needed: each(none, some(ways)) }
-  pinned = Sample { ..sample, pinned: [(0, 3)] }
-  expect check_reduction(sample, sample.edges, []) fails :spare_edge((0, 3))
-  expect check_reduction(pinned, sample.edges, []) succeeds
+  chart = Chart { ..with_shortcut(), spare: each(none, some([(0, 3)])) }
+  pinned = Chart { ..chart, pinned: [(0, 3)] }
+  expect check_reduction(chart, chart.edges, []) fails :spare_edge((0, 3))
+  expect check_reduction(pinned, chart.edges, []) succeeds
   expect check_reduction(pinned, ways, shortcut_by([0, 4, 3])) fails :lost_pin((0, 3))
 }
 
@@ -39,7 +41,7 @@ fn check_bridges(retired: [Int], paths: [List<Int>]) {
   bridges = paths.map(path => Bridge<Int> { edge: (path[0], path[path.size - 1]), path })
   kept = ways.filter(((from, to)) => not retired.has(from) and not retired.has(to))
     + bridges.map(bridge => bridge.edge)
-  check_retirement(Sample { node_count: 5, edges: ways }, retired, kept, bridges, [])
+  check_retirement(chart_of(ways), retired, kept, bridges, [])
 }
 
 test "a bridge's path has to be a shortest one, through retired nodes" {
