@@ -1,11 +1,12 @@
-// Reduces large graphs of several shapes, and retires some of their nodes. It checks the answers
-// and prints how long each took.
+// Reduces large graphs of several shapes, and retires some of their nodes. It has the judge
+// check every answer. The speed scripts beside it try the shapes that are hard to do quickly.
 
 import leangraph { Graph, Reduction, Retirement }
 import random
 import ./support/charts { Chart }
 import ./support/judge
 import ./support/plain { Edge, PlainGraph, numbers_below }
+import ./support/timing { timed }
 
 type WrongAnswer = nodes | thinned | unwanted | missing_path(Edge) | comparison
 
@@ -63,19 +64,12 @@ fn with_pins(chart: Chart) -> Chart {
 }
 
 fn run(shape: Str, chart: Chart) {
-  nodes = chart.nodes
-  start = Clock.monotonic()
-  graph = Graph<Int>.new(nodes, chart.edges)
-  reduction = graph.reduce(chart.pinned)
-  elapsed = Clock.monotonic() - start
+  title = "{shape}, reduce with {chart.pinned.size} pins"
+  Reduction { graph: lean, dropped } = timed(title, chart, graph => graph.reduce(chart.pinned))
+  if lean.nodes != chart.nodes { fail WrongAnswer.nodes }
+  judge.check_reduction(chart, lean.edges, dropped)
 
-  lean = reduction.graph
-  Console.print(
-    "{shape}: {nodes.size} nodes, {chart.pinned.size} pins, "
-      + "kept {lean.edges.size} of {graph.edges.size} edges in {elapsed.ms()} ms"
-  )
-  if lean.nodes != nodes { fail WrongAnswer.nodes }
-  judge.check_reduction(chart, lean.edges, reduction.dropped)
+  graph = Graph<Int>.new(chart.nodes, chart.edges)
   if graph.thinned(chart.pinned).edges != lean.edges { fail WrongAnswer.thinned }
   check_paths(graph)
   check_comparisons(graph, lean, chart.pinned)
@@ -110,47 +104,39 @@ fn check_comparisons(graph: Graph<Int>, lean: Graph<Int>, pinned: [Edge]) {
 // Names as unwanted half of the edges that go when the chart is listed backward. So they can all
 // be spared, though in a loop many of them would otherwise stay.
 fn run_with_unwanted(shape: Str, chart: Chart) {
-  nodes = chart.nodes
-  backward = Graph<Int>.new(nodes.reversed(), chart.edges.reversed()).reduce(chart.pinned)
+  backward = Graph<Int>.new(chart.nodes.reversed(), chart.edges.reversed()).reduce(chart.pinned)
   var rng = random.new(5)
   unwanted = backward.dropped.map(dropped => dropped.edge).filter(_ => rng.below(2) == 0)
 
-  start = Clock.monotonic()
-  graph = Graph<Int>.new(nodes, chart.edges)
-  Reduction { graph: lean, dropped } = graph.reduce(chart.pinned, unwanted)
-  elapsed = Clock.monotonic() - start
-
-  Console.print(
-    "{shape}: {unwanted.size} of {graph.edges.size} edges unwanted, in {elapsed.ms()} ms"
-  )
+  title = "{shape}, reduce with {unwanted.size} unwanted"
+  Reduction { graph: lean, dropped } =
+    timed(title, chart, graph => graph.reduce(chart.pinned, unwanted))
   judge.check_reduction(chart, lean.edges, dropped)
+
+  graph = Graph<Int>.new(chart.nodes, chart.edges)
   if graph.thinned(chart.pinned, unwanted).edges != lean.edges { fail WrongAnswer.thinned }
   gone = Set.of(unwanted)
-  never_drawn = Graph<Int>.new(nodes, chart.edges.filter(edge => not gone.has(edge)))
+  never_drawn = Graph<Int>.new(chart.nodes, chart.edges.filter(edge => not gone.has(edge)))
   if never_drawn.thinned(chart.pinned).edges != lean.edges { fail WrongAnswer.unwanted }
 }
 
 // Retires `count` random nodes, with those of the chart's pins that have no retired end.
 fn run_retiring(shape: Str, chart: Chart, count: Size) {
-  nodes = chart.nodes
-  var rng = random.new(4), retired = copy nodes
+  var rng = random.new(4), retired = copy chart.nodes
   rng.shuffle(edit retired)
   retired.truncate(count)
   gone = Set.of(retired)
   pinned = chart.pinned.filter(((from, to)) => not gone.has(from) and not gone.has(to))
 
-  start = Clock.monotonic()
-  graph = Graph<Int>.new(nodes, chart.edges)
-  Retirement { graph: lean, bridges, dropped } = graph.retire(retired, pinned)
-  elapsed = Clock.monotonic() - start
+  Retirement { graph: lean, bridges, dropped } =
+    timed("{shape}, retire {count}", chart, graph => graph.retire(retired, pinned))
+  if lean.nodes != chart.nodes.filter(node => not gone.has(node)) { fail WrongAnswer.nodes }
 
-  Console.print(
-    "{shape}: retired {count} of {nodes.size} nodes, with {bridges.size} bridges, "
-      + "in {elapsed.ms()} ms"
-  )
-  if lean.nodes != nodes.filter(node => not gone.has(node)) { fail WrongAnswer.nodes }
+  // Retiring changes which edges are spare.
   request = Chart { ..chart, pinned, spare: none }
   judge.check_retirement(request, retired, lean.edges, bridges, dropped)
+
+  graph = Graph<Int>.new(chart.nodes, chart.edges)
   if graph.after_retiring(retired, pinned).edges != lean.edges { fail WrongAnswer.thinned }
 }
 

@@ -1,19 +1,12 @@
 // Checks that large charts of ordinary shapes are reduced in a time that's in step with their size,
 // and that a few of their nodes can be retired as quickly, or all but a few hundred.
-//
-// Each takes a few seconds at most. The limit leaves room for a slow, busy machine, but not for a
-// search of the whole chart from each of its nodes, which can take minutes.
 
-import leangraph { Bridge, Dropped, Graph, Retirement }
+import leangraph { Bridge, Dropped, Reduction, Retirement }
 import random
 import ./support/charts { Chart, shuffled, spare_edges, turned, with_shortcuts, with_spare }
 import ./support/judge
 import ./support/plain { Edge, numbers_below }
-import ./support/timing { Fault, check_each_call, check_reducing }
-
-const time_limit = 15s
-const unwanted_time_limit = 10s
-const retiring_time_limit = 10s
+import ./support/timing { Fault, check_each_call, check_reducing, timed }
 
 // Each course leads to an elective, and then to the next course.
 fn electives(course_count: Size) -> Chart {
@@ -66,16 +59,14 @@ fn joined_terms(width: Size) -> Chart {
 }
 
 fn run(shape: Str, chart: Chart) {
-  start = Clock.monotonic()
-  graph = Graph<Int>.new(chart.nodes, chart.edges)
-  reduction = graph.reduce()
-  is_equivalent = reduction.graph.is_equivalent_to(graph)
-  elapsed = Clock.monotonic() - start
+  (dropped, is_equivalent) = timed("{shape}, reduce and compare", chart, graph => {
+    Reduction { graph: lean, dropped } = graph.reduce()
+    (dropped, lean.is_equivalent_to(graph))
+  })
 
-  Console.print("{shape}: {graph.nodes.size} nodes, {graph.edges.size} edges, {elapsed.ms()} ms")
-  dropped = Set.of(reduction.dropped.map(entry => entry.edge))
-  if dropped != Set.of(spare_edges(chart)) or not is_equivalent { fail Fault.wrong_answer }
-  if elapsed > time_limit { fail Fault.too_slow }
+  if Set.of(dropped.map(entry => entry.edge)) != Set.of(spare_edges(chart)) or not is_equivalent {
+    fail Fault.wrong_answer
+  }
 }
 
 fn run_in_each_order(edit rng: random.Rng, shape: Str, chart: Chart) {
@@ -103,11 +94,8 @@ fn drop_unwanted_from_pairs() {
     .filter(((_, to)) => to <= nodes.size)
   unwanted = edges.filter(((from, to)) => from % 2 == 1 and to % 2 == 1)
 
-  start = Clock.monotonic()
-  reduction = Graph<Int>.new(nodes, edges).reduce(unwanted: unwanted)
-  elapsed = Clock.monotonic() - start
-
-  Console.print("pairs: {unwanted.size} of {edges.size} edges unwanted, {elapsed.ms()} ms")
+  chart = Chart { nodes, edges, spare: none }
+  reduction = timed("pairs, reduce with unwanted", chart, graph => graph.reduce(unwanted: unwanted))
   dropped =
     unwanted.map(((from, to)) => Dropped<Int> { edge: (from, to), path: [from, from + 1, to] })
   if reduction.graph.edges.size != 299_999
@@ -115,18 +103,10 @@ fn drop_unwanted_from_pairs() {
       or reduction.dropped != dropped {
     fail Fault.wrong_answer
   }
-
-  if elapsed > unwanted_time_limit { fail Fault.too_slow }
 }
 
 fn timed_retirement(shape: Str, chart: Chart, retired: [Int]) -> Retirement<Int> {
-  start = Clock.monotonic()
-  retirement = Graph<Int>.new(chart.nodes, chart.edges).retire(retired)
-  elapsed = Clock.monotonic() - start
-
-  Console.print("{shape}: retired {retired.size} of {chart.nodes.size} nodes, {elapsed.ms()} ms")
-  if elapsed > retiring_time_limit { fail Fault.too_slow }
-  retirement
+  timed("{shape}, retire {retired.size}", chart, graph => graph.retire(retired))
 }
 
 fn retire_few_and_most(edit rng: random.Rng, shape: Str, chart: Chart) {

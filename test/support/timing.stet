@@ -5,7 +5,9 @@ import random
 import ./charts { Chart, each_form, needed_edges, spare_edges, with_shortcuts }
 import ./plain { Edge }
 
-// For one call, with the building of its graph.
+// For one call, with the building of its graph. Each takes a few seconds at most. This leaves room
+// for a slow, busy machine, but not for a search of the whole chart from each of its nodes, which
+// can take minutes.
 const time_limit = 10s
 
 pub type Fault = too_slow | wrong_answer
