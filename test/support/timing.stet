@@ -1,8 +1,10 @@
 // Times the package's calls on large charts, and checks them against the answers that are known.
+// The scripts test/speed_*.stet use it, each for the family of shapes that its head describes.
 
-import leangraph { Bridge, Dropped, Graph, Retirement }
+import leangraph { Bridge, Dropped, Graph, Reduction, Retirement }
 import random
-import ./charts { Chart, each_form, needed_edges, spare_edges, with_shortcuts }
+import ./charts { Chart, each_form, needed_edges, shuffled, spare_edges, with_shortcuts }
+import ./judge
 import ./plain { Edge }
 
 // For one call, with the building of its graph. Each takes a few seconds at most. This leaves room
@@ -48,6 +50,25 @@ pub fn check_each_call(shape: Str, chart: Chart) {
   }
 }
 
+// Times `reduce` together with a comparison of its result. A spare edge may skip any number of
+// nodes.
+pub fn reduce_and_compare(shape: Str, chart: Chart) {
+  (dropped, is_equivalent) = timed("{shape}, reduce and compare", chart, graph => {
+    Reduction { graph: lean, dropped } = graph.reduce()
+    (dropped, lean.is_equivalent_to(graph))
+  })
+
+  if Set.of(dropped.map(entry => entry.edge)) != Set.of(spare_edges(chart)) or not is_equivalent {
+    fail Fault.wrong_answer
+  }
+}
+
+pub fn reduce_in_each_order(edit rng: random.Rng, shape: Str, chart: Chart) {
+  reduce_and_compare(shape, chart)
+  reduce_and_compare("{shape}, edges reversed", Chart { ..chart, edges: chart.edges.reversed() })
+  reduce_and_compare("{shape}, shuffled", shuffled(edit rng, chart))
+}
+
 // Times each form of the chart, both as it is and with a few shortcuts.
 pub fn reduce_each_form(edit rng: random.Rng, shape: Str, chart: Chart) {
   for (title, form) in each_form(edit rng, shape, chart) {
@@ -66,6 +87,23 @@ pub fn check_retiring(shape: Str, chart: Chart, node: Int, expected: Counts) -> 
   counts = Counts { edges: lean.edges.size, bridges: bridges.size, dropped: dropped.size }
   if counts != expected or alone.edges != lean.edges { fail Fault.wrong_answer }
   bridges
+}
+
+pub fn timed_retirement(shape: Str, chart: Chart, retired: [Int]) -> Retirement<Int> {
+  timed("{shape}, retire {retired.size}", chart, graph => graph.retire(retired))
+}
+
+// Retires ten random nodes, and then all but 300.
+pub fn retire_few_and_most(edit rng: random.Rng, shape: Str, chart: Chart) {
+  var nodes = copy chart.nodes
+  rng.shuffle(edit nodes)
+
+  // Trying each kept edge would take too long here. test/large.stet does that on smaller graphs.
+  unsearched = Chart { ..chart, spare: [] }
+  for retired in [nodes[..10], nodes[300..]] {
+    Retirement { graph, bridges, dropped } = timed_retirement(shape, chart, retired)
+    judge.check_retirement(unsearched, retired, graph.edges, bridges, dropped)
+  }
 }
 
 // Whether each path joins its edge's ends by two of the `kept` edges.

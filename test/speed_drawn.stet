@@ -1,5 +1,6 @@
 // Draws large charts of the kinds that README.md says are quick, and times the calls on them. It
-// draws one of each kind, or as many as its argument says.
+// draws one of each kind, or as many as its argument says. A family of charts whose very shape is
+// random belongs here.
 
 import random
 import ./support/charts { Chart, shuffled, turned, with_shortcuts, with_shortcuts_everywhere }

@@ -2,5 +2,5 @@
 # Times more drawn charts than the gate has time for. Run it from the top.
 set -eu
 
-stet build test/drawn_charts.stet -o tmp/drawn_charts
-tmp/drawn_charts 10
+stet build test/speed_drawn.stet -o tmp/speed_drawn
+tmp/speed_drawn 10

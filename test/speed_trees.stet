@@ -1,20 +1,11 @@
-// Times plain charts in which many nodes lead to the same large part, which a search from each of
-// them mustn't go through. Each is also turned around, shuffled and given a few shortcuts.
+// Times wide trees, and the retiring of a node at which they branch. A shape belongs here if just
+// one way joins any two of its nodes, whichever way the edges point.
 
 import leangraph { Bridge }
 import random
 import ./support/charts { Chart, each_form, spare_edges, with_shortcuts, with_spare }
 import ./support/plain { numbers_below }
-import ./support/timing { Counts, Fault, check_retiring, reduce_each_form }
-
-// Many courses lead to one exam, which leads to many more. Each early course also points straight
-// at one late course.
-fn milestone(count: Size) -> Chart {
-  edges = List.filled_by(count, at => (at, Int(count)))
-    + List.filled_by(count, at => (Int(count), count + 1 + at))
-  spare = List.filled_by(count, at => (at, count + 1 + at))
-  with_spare(Chart { nodes: numbers_below(2 * count + 1), edges }, spare)
-}
+import ./support/timing { Counts, Fault, check_reducing, check_retiring, reduce_each_form }
 
 // Many nodes lead to node `count`, which leads to two. The first of those leads to many more.
 fn fork(count: Size) -> Chart {
@@ -22,6 +13,14 @@ fn fork(count: Size) -> Chart {
     + [(count, count + 1), (count, count + 2)]
     + List.filled_by(count, at => (count + 1, count + 3 + at))
   Chart { nodes: numbers_below(2 * count + 3), edges }
+}
+
+// Many nodes each lead to a leaf of their own, and to one node that leads to many more.
+fn three_levels(count: Size) -> Chart {
+  edges = List.filled_by(count, at => (at, Int(count)))
+    + List.filled_by(count, at => (Int(count), count + 1 + at))
+    + List.filled_by(count, at => (at, 2 * count + 1 + at))
+  Chart { nodes: numbers_below(3 * count + 1), edges }
 }
 
 fn retire_fork(edit rng: random.Rng, shape: Str, chart: Chart) {
@@ -43,11 +42,10 @@ fn retire_fork(edit rng: random.Rng, shape: Str, chart: Chart) {
 
 fn main() {
   var rng = random.new(1)
-  reduce_each_form(edit rng, "milestone", milestone(100_000))
-  for (title, form) in each_form(edit rng, "milestone", milestone(100_000)) {
-    _ = check_retiring(title, form, 0, Counts { edges: 199_999, bridges: 0, dropped: 99_999 })
-  }
-
   retire_fork(edit rng, "fork", fork(200_000))
   reduce_each_form(edit rng, "fork", fork(200_000))
+
+  levels = three_levels(200_000)
+  reduce_each_form(edit rng, "three levels", levels)
+  _ = check_reducing("three levels, with a shortcut", with_spare(levels, [(0, 200_001)]))
 }
