@@ -17,4 +17,4 @@ None.
 - A pinned edge counts as a way through, so it can make an unpinned edge redundant.
 - `path` returns none for a node that the graph doesn't have.
 - If both ends of an edge are unknown, `UnknownNode` names its start.
-- Neither retiring a few nodes nor keeping a few hundred works out every relation in the chart. A call may take quadratic time only outside the limits that README.md gives under "Large graphs".
+- Neither retiring a few nodes nor keeping a few hundred works out every relation in the chart. A call may take quadratic time only outside the limits that SPEED.md gives.

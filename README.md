@@ -129,68 +129,12 @@ The nodes to retire are checked first, and then the pins. The first that's bad i
 - A loop is thinned using only its own edges. None of those left can be spared, but another choice might have left fewer, and finding the fewest is NP-hard. A graph without loops has just one answer.
 - A path has at least one edge, so a node reaches itself only if it's on a loop. An edge from A to A stays, unless a longer loop passes through A.
 
-## Large graphs
-A chart is *laid out in terms* if you can give each node a term so that every edge either leads to the very next term, or is a *shortcut* for a path of such edges. Terms may be of any width, and tracks may start and end in any term. Every tree is such a chart, whichever way its edges point.
+## Speed and memory
+Trees are quick, and so are charts in which each edge leads from one term to the next, apart from a few shortcuts. One with a few hundred thousand nodes takes about a second. Other charts are often quick too, but at worst the time grows with nodes × edges. Large loops and many long shortcuts are the usual causes. [SPEED.md](SPEED.md) gives the exact limits, the slow shapes and measured times.
 
-The time to reduce one is about in step with its nodes and edges, in whatever order they come, so long as its shortcuts are of these kinds:
-- **A few of any length.** Each node at which shortcuts start costs at most a few passes over the chart.
-- **Any number that skip just one term,** if the nodes at which they start have at most a few dozen edges out.
-
-Comparing two such charts is as quick, if the same terms fit both. Other graphs are often quick too, but at worst the time grows with nodes × edges. These are times to build and reduce a graph, on one core:
-
-| Graph | Nodes | Edges | Time |
-|-|-:|-:|-:|
-| A milestone that 100,000 shortcuts skip | 200,001 | 300,000 | 0.2 s |
-| Three terms, each fully joined to the next | 6,000 | 8,000,000 | 1.8 s |
-| A chain with shortcuts | 1,000,000 | 5,000,000 | 2 s |
-| Random, in layers of 50 | 200,000 | 600,000 | 0.4 s |
-| Every node points to every later one | 1,000 | 500,000 | 1.5 s |
-| Random, without loops | 100,000 | 500,000 | 6 s |
-| Random, with loops | 5,000 | 25,000 | 1 s |
-| Random, with loops | 30,000 | 150,000 | 60 s |
-
-A large graph whose nodes and edges are shuffled can take several times as long.
-
-Some plain shapes outside those limits are near the worst case. With 20,000 to 60,000 nodes, each of these takes about 1 to 10 s, and four times as long at twice the size:
-- **Many shortcuts that skip two terms or more,** as in a chain in which every node also points to the last one, or where they skip both a milestone and the wide term after it.
-- **Needed edges that skip a term,** as when a milestone has many shortcuts, and the courses after it meet again by ways of different lengths. Even one such edge can make a chart slow.
-- **A large loop,** such as a chain in which every node also points back to the one before, or a ring with a side branch or a self-edge at every node.
-- **Comparing graphs that the same terms don't fit,** such as a chain with a tree whose nodes all point to the last one, or a loop with the same loop the other way around.
-
-Where many nodes have both shortcuts over one term and hundreds of edges out, twice the edges can take three times as long.
-
-Unwanted edges cost a second copy of the graph, and a search for a way around each. On the chain with shortcuts, thinning takes up to twice as long if every shortcut is unwanted. The slow shapes stay slow, even if their spare edges are all unwanted. A call that fails may take a pass over the chart for each unwanted edge that can't be spared.
-
-The paths together can be far larger than the input, and those where every node points to every later one take 1.4 GB. If that's too much, call `thinned`, and ask its result for just the paths that you need.
-
-### What retiring costs
-It searches from each remaining node, through retired nodes only, and then reduces what's left. Keeping a few hundred nodes costs up to a few passes over the chart for each.
-
-Retiring a few usually costs two or three times what reducing does, and a little more for each bridge. To tell whether it will, count each way through retired nodes as a shortcut from the node at which it starts. It's quick if the chart is still within the limits above with those added, and what's left is within them too. So retiring one node of a tree is quick, unless it has both many edges in and many out.
-
-These are times for `retire`, with the building of the graph:
-
-| Graph | Nodes | Edges | Retired | Time |
-|-|-:|-:|-|-:|
-| A chain | 200,000 | 199,999 | one, every other one, or all but its ends | 0.3 s |
-| A tree | 400,003 | 400,002 | one, with 200,000 edges in and 2 out | 0.7 s |
-| Random, in layers of 50 | 200,000 | 600,000 | 10 | 0.8 s |
-| | | | all but 300 | 1.6 s |
-| A chain with shortcuts | 1,000,000 | 5,000,000 | 10 | 4 s |
-| | | | all but 300 | 5 s |
-| Random, without loops | 100,000 | 500,000 | 10 | 7 s |
-| | | | all but 300 | 0.3 s |
-| Random, with loops | 30,000 | 150,000 | all but 300 | 1.5 s |
-| Random, with loops | 200,000 | 1,000,000 | all but 300 | 20 s |
-
-It's quadratic where many remaining nodes each lead to many nodes by way of retired ones, or where those ways go past the limits. With 20,000 to 60,000 nodes, each of these takes about 1 to 8 s, and four times as long at twice the size:
-- retiring a random half of a chart in layers
-- retiring a node that half of the others point to, and that points to the other half, even if no bridge is needed
-- retiring a chain of half the nodes, to whose start all the others point
-- retiring three nodes in a row, even in a tree, if many nodes point to the first and it also leads to a large branch. One node with a long shortcut of its own can be as slow.
-- retiring a node after a milestone that has many shortcuts, if its bridges skip a term
-
-Bridges that aren't needed are never all in memory, but those that are can outnumber the input's edges: retiring a node with 1,000 edges in and 1,000 out can leave a million. Each has a path, which may be as long as the chart. If that's too much, call `after_retiring`.
+Two costs can take you by surprise:
+- **A small chart's paths can fill the memory.** A chain of 40,000 nodes whose first node points to all the others needs over 6 GB, and a large ring with self-edges needs more. `thinned` and `after_retiring` give you the graph without the paths.
+- **Even a short `path` costs more in a large graph,** since each call sets up a search of all its nodes.
 
 ## What's proved
 These hold for every graph, with or without loops. The claims are in leangraph.stet, and src/reach.stet, src/retiring.stet and src/ordering.stet define their terms.
@@ -225,9 +169,7 @@ And of retiring:
 - Retiring nothing gives just what reducing gives.
 - Repeats and order among the pins, the unwanted edges or the retired nodes don't change a successful answer.
 - The wording of a failure's message.
-- Speed, and only on some shapes. The times above were measured by hand.
-  - test/speed.stet allows 15 s to reduce each of several trees and layered charts of 200,000 nodes or more, and 10 s to retire a few of their nodes or all but 300. It allows 10 s for a chart with 99,999 unwanted edges, and for one with 8,000,000 edges.
-  - test/wide_charts.stet and test/lean_charts.stet allow 10 s for each call on a milestone, on two wide trees and on tracks that start apart, each also turned around, shuffled and with shortcuts. test/drawn_charts.stet does that for random trees and charts in terms. slow/drawn_charts.sh draws more of them, and the gate doesn't run it.
+- Speed, and only on the shapes that [SPEED.md](SPEED.md#what-the-tests-time) lists.
 
 The tests also check the proved rules, in case a claim says the wrong thing.
 - tests/ compares the package with a plain model, on random graphs of up to 40 nodes, and on every graph of three nodes with every choice of pins, every choice of unwanted edges, and every choice of nodes to retire.

@@ -1,4 +1,4 @@
-// Draws large charts of the kinds that README.md says are quick, and times the calls on them. It
+// Draws large charts of the kinds that SPEED.md says are quick, and times the calls on them. It
 // draws one of each kind, or as many as its argument says. A family of charts whose very shape is
 // random belongs here.
 
